@@ -1,0 +1,68 @@
+// With the slide closed, the rungs are 58,273 millihertz apart, so the fourth is at 233,092.
+fn blown_on_fourth() -> Horn {
+  var horn = Horn(Hand.on(4, 0))
+  horn.blow()
+  horn
+}
+
+test "a note that's started off center scoops to its rung" {
+  var horn = Horn(Hand { slide: 0, lips: 215_000 })
+  horn.blow()
+  expect horn.harmonic == 4 and 215_000 < horn.pitch() < 233_092
+  horn.wait(399)
+  expect not horn.is_settled()
+  horn.wait(1)
+  expect horn.is_settled() and horn.pitch() == 233_092
+}
+
+test "tightening the lips bends a note sharp, and then it locks in again" {
+  var horn = blown_on_fourth()
+  expect not horn.move_to(Hand { slide: 0, lips: 265_000 })
+  bent = horn.pitch()
+  expect 240_000 < bent < 242_000
+  horn.wait(200)
+  expect 233_092 < horn.pitch() < bent
+  horn.wait(200)
+  expect horn.pitch() == 233_092
+}
+
+test "a note cracks once, and doesn't flutter back when the hand trembles" {
+  var horn = blown_on_fourth()
+  expect horn.move_to(Hand { slide: 0, lips: 270_000 })
+  expect not horn.move_to(Hand { slide: 0, lips: 260_000 })
+  expect horn.harmonic == 5
+  expect horn.move_to(Hand { slide: 0, lips: 254_000 })
+  expect horn.harmonic == 4
+}
+
+test "sliding out with still lips cracks upward" {
+  var horn = blown_on_fourth(), cracks = 0
+  for slide in 0..=tube.reach {
+    if horn.move_to(Hand { slide, lips: 233_092 }) { cracks += 1 }
+  }
+
+  expect cracks == 2 and horn.harmonic == 6
+}
+
+test "following a rung smears without a crack or a bend" (harmonic: Harmonic) {
+  var horn = Horn(Hand.on(harmonic, 0))
+  horn.blow()
+  for slide in 0..=tube.reach {
+    expect not horn.move_to(Hand.on(harmonic, slide))
+    expect horn.is_settled() and horn.harmonic == harmonic
+  }
+}
+
+test "a silent horn doesn't crack, and a new breath takes the nearest rung" {
+  var horn = blown_on_fourth()
+  expect not horn.move_to(Hand { slide: 0, lips: 265_000 })
+  horn.rest()
+  expect horn.harmonic == 5
+  expect not horn.move_to(Hand.on(2, 0))
+  expect horn.harmonic == 2
+}
+
+test "lips that are past an end of the ladder play its last rung" {
+  expect Horn(Hand { slide: tube.reach, lips: tightest }).harmonic == 10
+  expect Horn(Hand { slide: 0, lips: loosest }).harmonic == 1
+}
