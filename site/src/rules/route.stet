@@ -1,0 +1,102 @@
+// Chooses a spot for each note of a tune, so that the arm travels as little as it can.
+import ./notes { Note }
+import ./spots { Spot }
+
+// These two say what the problem is, without saying how to solve it.
+pub spec fn plays(path: [Spot], tune: [Note]) -> Bool {
+  path.size == tune.size and every i in 0..path.size { path[i].note() == tune[i] }
+}
+
+pub spec fn total_travel(path: [Spot]) -> Int {
+  if path.size < 2 { return 0 }
+  last = path.size - 1
+  total_travel(path[..last]) + (path[last].slide() - path[last - 1].slide()).abs()
+}
+
+// `travel` is in millimeters. `stretch` adds up how far out the slide is at each note, and only
+// breaks ties, in favor of the more comfortable arm.
+pub type Route {
+  pub readonly spots: List<Spot> = [],
+  pub readonly travel: Int = 0,
+  stretch: Int = 0,
+}
+  claim @travel == total_travel(@spots)
+
+fn Route.step_to(self, spot: Spot) -> Int {
+  if @spots.last() is some(last) { (spot.slide() - last.slide()).abs() } else { 0 }
+}
+
+fn Route.then(take self, spot: Spot) -> Route {
+  claim result.spots == @spots + [spot]
+
+  step = @step_to(spot)
+  Route { spots: @spots + [spot], travel: @travel + step, stretch: @stretch + spot.slide() }
+}
+
+// Returns none if the tune has a note that the horn can't play.
+pub fn shortest(tune: [Note]) -> Route? {
+  claim if result is some(route) { plays(route.spots, tune) }
+  claim every other: List<Spot> {
+    if plays(other, tune) {
+      result is some(route) and route.travel <= total_travel(other)
+    }
+  }
+
+  // The rest of the tune only depends on where the arm is now, so it's enough to keep the best
+  // route to each spot of the latest note.
+  var routes: List<Route> = [Route {}]
+  for at, note in tune {
+    invariant every route in routes { plays(route.spots, tune[..at]) }
+    invariant every other: List<Spot> {
+      if plays(other, tune[..at]) { is_matched(other, routes) }
+    }
+
+    routes = extend(routes, note)
+  }
+
+  routes.min_by(route => (route.travel, route.stretch))
+}
+
+// One of the routes ends where the path does, and has traveled no further.
+spec fn is_matched(path: [Spot], routes: [Route]) -> Bool {
+  any route in routes {
+    route.spots.last() == path.last() and route.travel <= total_travel(path)
+  }
+}
+
+// The best route to each spot of the next note.
+fn extend(routes: [Route], note: Note) -> List<Route> {
+  claim every longer in result {
+    any route in routes {
+      any spot in spots.of_note(note) { longer.spots == route.spots + [spot] }
+    }
+  }
+
+  claim every path: List<Spot> {
+    if path.last()?.note() == note and is_matched(path[..path.size - 1], routes) {
+      is_matched(path, result)
+    }
+  }
+
+  spots.of_note(note).filter_map(spot => best_to(spot, routes))
+}
+
+fn best_to(spot: Spot, routes: [Route]) -> Route? {
+  claim if result is some(longer) {
+    any route in routes { longer.spots == route.spots + [spot] }
+  }
+
+  claim every route in routes {
+    result is some(longer) and longer.travel <= route.travel + route.step_to(spot)
+  }
+
+  nearest = try routes.min_by(route => (route.travel + route.step_to(spot), route.stretch))
+  nearest.then(spot)
+}
+
+// The route that a beginner takes, with every note as near to first position as it can be.
+pub fn by_habit(tune: [Note]) -> Route? {
+  var route = Route {}
+  for note in tune { route = route.then(try spots.of_note(note).first()) }
+  route
+}

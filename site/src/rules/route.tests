@@ -1,0 +1,43 @@
+fn positions(tune: [Note]) -> List<Int> {
+  (shortest(tune) else panic("it's playable")).spots.map(spot => Int(spot.position))
+}
+
+test "F3 is played in sixth between two Cs, and in first between two B flats" {
+  expect positions([48, 53, 48]) == [6, 6, 6]
+  expect positions([46, 53, 46]) == [1, 1, 1]
+}
+
+test "a note at the end of a tune can decide where it starts" {
+  expect positions([62, 58, 53, 46]) == [1, 1, 1, 1]
+  expect positions([62, 58, 53, 47]) == [4, 5, 6, 7]
+}
+
+test "a tie goes to the shorter slide" {
+  expect positions([62]) == [1]
+  expect positions([58, 58, 58]) == [1, 1, 1]
+}
+
+test "an empty tune takes no travel, and one with an unplayable note has no route" {
+  expect shortest([]) == Route {}
+  expect shortest([46, 37, 46]) is none
+  expect by_habit([46, 37, 46]) is none
+}
+
+test "habit goes all the way in for F3, and all the way out again" {
+  expect by_habit([48, 53, 48])?.travel == 2 * (495 - 2)
+}
+
+// Tries every way of playing the rest of a tune.
+fn least_travel(from: Spot?, tune: [Note]) -> Int {
+  note = tune.first() else return 0
+  totals = spots.of_note(note).map(spot => {
+    ((from else spot).slide() - spot.slide()).abs() + least_travel(spot, tune[1..])
+  })
+
+  totals.min() else panic("it's playable")
+}
+
+test "no way of playing a tune is shorter" (picks: [u8; 7]) {
+  tune = picks.map(pick => Note(40 + pick % 35))
+  expect shortest(tune)?.travel == least_travel(none, tune)
+}
