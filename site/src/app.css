@@ -1,0 +1,51 @@
+main { max-width: 110rem; margin: 0 auto; }
+
+.stage {
+  display: flex;
+  flex-direction: column;
+  gap: 0.4rem;
+  height: 100dvh;
+  min-height: 38rem;
+  padding: 0.9rem 1.25rem 0.9rem 0.5rem;
+}
+
+header {
+  display: flex;
+  flex-wrap: wrap;
+  align-items: baseline;
+  justify-content: space-between;
+  gap: 0 1.5rem;
+  margin-left: var(--gutter);
+}
+
+h1 { margin: 0; color: var(--brass); font-size: 1.9rem; line-height: 1.2; }
+h1 i { color: var(--quiet); font-weight: 400; }
+header p { margin: 0; }
+
+.board {
+  flex: 1;
+  display: grid;
+  grid-template: "lips surface" 1fr ". slide" auto / var(--gutter) 1fr;
+}
+
+.surface {
+  grid-area: surface;
+  position: relative;
+  border: 1px solid var(--line);
+  border-radius: 14px;
+  background: radial-gradient(120% 100% at 20% 100%, #1a1d2e, #0f111b);
+}
+
+.axis {
+  display: flex;
+  align-items: center;
+  justify-content: center;
+  gap: 1em;
+  margin: 0;
+  color: var(--quiet);
+  font-size: 0.75rem;
+}
+
+.axis b { color: var(--ink); letter-spacing: 0.1em; text-transform: uppercase; }
+.lips { grid-area: lips; writing-mode: vertical-rl; rotate: 180deg; }
+.slide { grid-area: slide; padding-top: 0.25rem; }

@@ -1,0 +1,25 @@
+import test_tabs { BrowserTab, css }
+
+pub fn text(tab: BrowserTab, selector: Str) -> Text { tab.texts(css(selector)).join(" | ") }
+
+pub fn is_blowing(tab: BrowserTab) -> Bool { text(tab, ".readout .state b") != "Silent" }
+
+pub fn note(tab: BrowserTab) -> Text { text(tab, ".readout .name") }
+
+// The middle of something that's drawn on the chart, in pixels from the chart's corner.
+pub fn middle(tab: BrowserTab, selector: Str) -> (F64, F64) {
+  frame = tab.bounding_box(css("#chart"))
+  box = tab.bounding_box(css(selector))
+  (box.x + box.width / 2.0 - frame.x, box.y + box.height / 2.0 - frame.y)
+}
+
+pub fn dot(tab: BrowserTab, harmonic: Int, position: Int) -> (F64, F64) {
+  middle(tab, "[data-spot='{harmonic}/{position}'] circle")
+}
+
+pub fn is_near(a: (F64, F64), b: (F64, F64)) -> Bool { (a.0 - b.0).hypot(a.1 - b.1) < 1.5 }
+
+pub fn point_at_dot(tab: BrowserTab, harmonic: Int, position: Int, above: F64 = 0.0) {
+  (x, y) = dot(tab, harmonic, position)
+  tab.point_at(css("#chart"), x, y - above)
+}

@@ -1,0 +1,114 @@
+// The chart of curved ladders, which is also the surface that the horn is played on.
+import ../rules/horn { Horn }
+import ../rules/layout { Point }
+import ../rules/notes
+import ../rules/spots
+import ../rules/tube { Harmonic }
+import ../state/player
+import ./colors { hue }
+
+fn follow(event: PointerEvent) {
+  at = Point { x: 100.0 * event.x / event.width, y: 100.0 * event.y / event.height }
+  player.move_to(layout.hand_at(at))
+}
+
+fn press(event: PointerEvent) {
+  if event.button != 0 { return }
+  follow(event)
+  player.start_breath(:pointer(event.id))
+}
+
+pub view Chart() {
+  <div
+    id="chart"
+    role="application"
+    tabindex="0"
+    aria-label="Trombone chart"
+    class.blowing={player.trombone.is_blowing}
+    on.pointerdown={press(event)}
+    on.pointermove={follow(event)}
+    on.pointerup={player.end_breath(:pointer(event.id))}
+    on.pointercancel={player.end_breath(:pointer(event.id))}
+  >
+    <svg aria-hidden="true">
+      <Positions/>
+      // Curves stretch with the chart. Everything else is placed by percent, and keeps its shape.
+      <svg viewBox="0 0 100 100" preserveAspectRatio="none">
+        <Rungs current={player.trombone.harmonic}/>
+      </svg>
+      <Ladder trombone={player.trombone}/>
+      <Cursor trombone={player.trombone}/>
+      for harmonic in 1..=tube.top_harmonic { <NotesOfRung harmonic={harmonic}/> }
+    </svg>
+  </div>
+}
+
+// The fourth harmonic is in tune as it stands, so its notes show where the plain positions are.
+view Positions() {
+  for spot in spots.of_harmonic(4) key spot.position {
+    x = layout.of_spot(spot).x
+    <g class="position">
+      <line
+        x1="{x}%"
+        x2="{x}%"
+        y1="{layout.y(tube.rung(tube.top_harmonic, spot.slide()))}%"
+        y2="94%"
+      />
+      <text x="{x}%" y="97%">"{spot.position}"</text>
+    </g>
+  }
+}
+
+view Rungs(current: Harmonic) {
+  center = current * horn.rung_gap
+  edges = layout.curve(center + horn.grip) + layout.curve(center - horn.grip).reversed()
+
+  <polygon class="grip" style.--hue={hue(current)} points={layout.listed(edges)}/>
+  for harmonic in 1..=tube.top_harmonic {
+    <polyline
+      class="rung"
+      class.current={harmonic == current}
+      style.--hue={hue(harmonic)}
+      points={layout.listed(layout.curve(harmonic * horn.rung_gap))}
+    />
+  }
+}
+
+view NotesOfRung(harmonic: Harmonic) {
+  <g class="notes" style.--hue={hue(harmonic)}>
+    <text class="harmonic" x="2.8%" y="{layout.y(tube.rung(harmonic, 0))}%">"{harmonic}"</text>
+    for spot in spots.of_harmonic(harmonic) key spot.position {
+      at = layout.of_spot(spot)
+      <g class="spot" data-spot="{harmonic}/{spot.position}">
+        <circle cx="{at.x}%" cy="{at.y}%" r="13"/>
+        <text x="{at.x}%" y="{at.y}%">{notes.name(spot.note())}</text>
+      </g>
+    }
+  </g>
+}
+
+// The ladder that the slide sets right now.
+view Ladder(trombone: Horn) {
+  slide = trombone.hand.slide
+  top = layout.y(tube.rung(tube.top_harmonic, slide)) - 4.0
+
+  <svg class="ladder" x="{layout.x(slide)}%">
+    for side in [-20, 20] { <line x1={side} x2={side} y1="{top}%" y2="93%"/> }
+    for harmonic in 1..=tube.top_harmonic {
+      y = layout.y(tube.rung(harmonic, slide))
+      <line class="step" style.--hue={hue(harmonic)} x1="-20" x2="20" y1="{y}%" y2="{y}%"/>
+    }
+  </svg>
+}
+
+// The ring is the note, and the lips are tied to it by a line that stretches until it cracks.
+view Cursor(trombone: Horn) {
+  note = layout.point(trombone.hand.slide, trombone.pitch())
+  lips = layout.point(trombone.hand.slide, trombone.hand.lips)
+
+  <g style.--hue={hue(trombone.harmonic)}>
+    <line class="tether" x1="{note.x}%" y1="{note.y}%" x2="{lips.x}%" y2="{lips.y}%"/>
+    <circle class="ring" cx="{note.x}%" cy="{note.y}%" r="17"/>
+    <circle class="lips" cx="{lips.x}%" cy="{lips.y}%" r="4"/>
+  </g>
+}
