@@ -1,6 +1,9 @@
+import ./sound/speaker { BrowserSpeaker, Speaker }
 import ./state/player
 import ./views/chart { Chart }
 import ./views/readout { Readout }
+
+with Speaker = BrowserSpeaker {}
 
 fn press_key(event: KeyEvent) {
   if event.key != " " { return }
@@ -14,15 +17,36 @@ view Page() {
       <header>
         <h1>"Lips " <i>"and"</i> " Slide"</h1>
         <p>"Hold " <kbd>"Space"</kbd> " or press the chart to blow, then move."</p>
+        <label class="force">
+          "Breath"
+          <input
+            type="range"
+            min="15"
+            max="100"
+            value={player.force}
+            on.input={player.set_force(value)}
+          />
+        </label>
       </header>
       <div class="board">
         <p class="axis lips">"← looser" <b>"Lips"</b> "tighter →"</p>
         <div class="surface">
           <Chart/>
+          <SoundNotice/>
           <Readout trombone={player.trombone}/>
         </div>
         <p class="axis slide">"← in" <b>"Slide position"</b> "out →"</p>
       </div>
     </section>
   </main>
+}
+
+view SoundNotice() {
+  if speaker.status == :unavailable {
+    <p class="notice" role="alert">
+      "There's no sound. It needs Web Audio, and an https or localhost address."
+    </p>
+  } else if speaker.status == :asleep and player.trombone.is_blowing {
+    <p class="notice late">"Let go and press again to turn on the sound."</p>
+  }
 }

@@ -1,7 +1,8 @@
 import test_tabs { css, open_tab, wait }
-import ./helpers { dot, is_blowing, is_near, middle, note, point_at_dot, text }
+import ./helpers { QuietSpeaker, dot, is_blowing, is_near, middle, note, point_at_dot, text }
+import ./sound/speaker { Speaker }
 
-with test_tabs
+with test_tabs, Speaker = QuietSpeaker {}
 
 test "Space blows for as long as it's held" {
   tab = open_tab("/")

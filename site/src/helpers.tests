@@ -1,4 +1,12 @@
 import test_tabs { BrowserTab, css }
+import ./sound/speaker { Speaker }
+import ./sound/synth { Tone }
+
+pub data QuietSpeaker {}
+
+pub QuietSpeaker is Speaker {
+  fn play(self, _tone: Tone) {}
+}
 
 pub fn text(tab: BrowserTab, selector: Str) -> Text { tab.texts(css(selector)).join(" | ") }
 

@@ -1,5 +1,7 @@
 // The one horn on the page, and whoever is playing it.
 import ../rules/horn { Hand, Horn }
+import ../sound/speaker { Speaker }
+import ../sound/synth { Tone }
 
 // A hidden tab gets no frames, so the gap between two can be far longer than this.
 const longest_frame = 100
@@ -9,6 +11,23 @@ pub type Breath = key | pointer(Int)
 
 pub var trombone = Horn(Hand.on(4, 0))
 var breaths: List<Breath> = []
+
+// How hard the breath is, in percent.
+pub var force = 70
+
+live tone = if @trombone.is_blowing {
+  Tone { pitch: @trombone.pitch(), harmonic: @trombone.harmonic, breath: @force }
+} else {
+  Tone {}
+}
+
+task sound_the_horn {
+  restart on @tone
+
+  Speaker.play(@tone)
+}
+
+pub fn set_force(percent: Int) { @force = percent }
 
 pub fn move_to(hand: Hand) { _ = @trombone.move_to(hand) }
 

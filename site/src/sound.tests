@@ -1,0 +1,35 @@
+import test_tabs { css, open_tab, wait }
+import ./helpers { QuietSpeaker, point_at_dot }
+import ./sound/speaker { Speaker }
+import ./sound/synth { Tone }
+
+fn sounding() -> Tone? { Speaker.play.calls.last()?.args.tone }
+
+test "the speaker gets the note that's blown, as hard as the slider says"
+    with test_tabs, Speaker = QuietSpeaker {} {
+  tab = open_tab("/")
+  tab.type("Breath", "40")
+  tab.point_at(css("#chart"), 5.0, helpers.dot(tab, 3, 1).1 + 10.0)
+  expect sounding() == Tone {}
+  tab.pointer_down()
+  wait(500ms)
+  expect sounding() == Tone { pitch: 3 * 58_273, harmonic: 3, breath: 40 }
+  tab.pointer_up()
+  expect sounding() == Tone {}
+}
+
+test "a hidden tab falls silent" with test_tabs, Speaker = QuietSpeaker {} {
+  tab = open_tab("/")
+  tab.key_down("space")
+  expect sounding()?.breath == 70
+  tab.hide()
+  expect sounding() == Tone {}
+}
+
+test "the browser's audio starts with the first note" with test_tabs {
+  tab = open_tab("/")
+  point_at_dot(tab, 3, 1)
+  tab.pointer_down()
+  wait(1s)
+  expect tab.texts(css(".notice")) == []
+}
