@@ -21,6 +21,7 @@ header {
 h1 { margin: 0; color: var(--brass); font-size: 1.9rem; line-height: 1.2; }
 h1 i { color: var(--quiet); font-weight: 400; }
 header p { margin: 0; }
+figure { margin: 0 0 0 var(--gutter); }
 
 .board {
   flex: 1;

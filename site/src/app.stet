@@ -1,6 +1,7 @@
 import ./sound/speaker { BrowserSpeaker, Speaker }
 import ./state/player
 import ./views/chart { Chart }
+import ./views/instrument { Instrument }
 import ./views/readout { Readout }
 
 with Speaker = BrowserSpeaker {}
@@ -28,6 +29,7 @@ view Page() {
           />
         </label>
       </header>
+      <figure><Instrument trombone={player.trombone}/></figure>
       <div class="board">
         <p class="axis lips">"← looser" <b>"Lips"</b> "tighter →"</p>
         <div class="surface">

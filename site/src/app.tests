@@ -71,3 +71,18 @@ test "leaving the tab ends the breath" {
   tab.show()
   expect not is_blowing(tab)
 }
+
+test "the trombone and the ladder follow the slide, and the tube shows the harmonic" {
+  tab = open_tab("/")
+  expect text(tab, ".caption") == "2.94 m of tube holds 4 half-waves"
+  expect tab.count(css(".wave")) == 0
+
+  // G2 is 98 Hz, so a whole wave of it is 343 / 98 = 3.5 m long.
+  point_at_dot(tab, 2, 4)
+  tab.pointer_down()
+  expect text(tab, ".caption") == "3.50 m of tube holds 2 half-waves"
+  expect tab.attribute(css(".wave"), "pathLength") == "20"
+  hand = middle(tab, ".outer-slide rect")
+  expect hand.0.is_near(middle(tab, ".instrument text:nth-of-type(4)").0, 1.5)
+  expect is_near(middle(tab, ".ladder line:nth-child(8 of .step)"), dot(tab, 8, 4))
+}
