@@ -86,3 +86,21 @@ test "the trombone and the ladder follow the slide, and the tube shows the harmo
   expect hand.0.is_near(middle(tab, ".instrument text:nth-of-type(4)").0, 1.5)
   expect is_near(middle(tab, ".ladder line:nth-child(8 of .step)"), dot(tab, 8, 4))
 }
+
+test "following a rung leaves a clean trail, and sliding straight across leaves a crack" {
+  tab = open_tab("/")
+  point_at_dot(tab, 4, 5)
+  tab.key_down("space")
+  for position in reverse 1..5 { point_at_dot(tab, 4, position) }
+  expect tab.count(css(".wake")) > 0 and not tab.is_visible(css(".crack-label"))
+
+  point_at_dot(tab, 5, 5)
+  expect note(tab) == "B♭3" and tab.is_visible(css(".crack-label"))
+  expect tab.count(css(".wake.crack")) == 1
+
+  tab.key_up("space")
+  wait(2s)
+  point_at_dot(tab, 2, 2)
+  tab.press("space")
+  expect tab.count(css(".wake")) == 0
+}

@@ -1,5 +1,6 @@
 // The one horn on the page, and whoever is playing it.
 import ../rules/horn { Hand, Horn }
+import ../rules/trail { Trail }
 import ../sound/speaker { Speaker }
 import ../sound/synth { Tone }
 
@@ -10,6 +11,7 @@ const longest_frame = 100
 pub type Breath = key | pointer(Int)
 
 pub var trombone = Horn(Hand.on(4, 0))
+pub var wake = Trail()
 var breaths: List<Breath> = []
 
 // How hard the breath is, in percent.
@@ -29,31 +31,45 @@ task sound_the_horn {
 
 pub fn set_force(percent: Int) { @force = percent }
 
-pub fn move_to(hand: Hand) { _ = @trombone.move_to(hand) }
+pub fn move_to(hand: Hand) {
+  is_crack = @trombone.move_to(hand)
+  @wake.follow(@trombone, is_crack: is_crack)
+}
+
+fn set_blowing(is_blowing: Bool) {
+  if is_blowing { @trombone.blow() } else { @trombone.rest() }
+  @wake.follow(@trombone)
+}
 
 pub fn start_breath(breath: Breath) {
   if not @breaths.has(breath) { @breaths.push(breath) }
-  @trombone.blow()
+  set_blowing(true)
 }
 
 pub fn end_breath(breath: Breath) {
   if not @breaths.has(breath) { return }
   @breaths.retain(other => other != breath)
-  if @breaths.is_empty() { @trombone.rest() }
+  if @breaths.is_empty() { set_blowing(false) }
 }
 
 pub fn fall_silent() {
   @breaths.clear()
-  @trombone.rest()
+  set_blowing(false)
+}
+
+fn pass(milliseconds: Size) {
+  @trombone.wait(milliseconds)
+  @wake.wait(milliseconds)
+  @wake.follow(@trombone)
 }
 
 task keep_time {
-  run while @trombone.is_blowing
+  run while @trombone.is_blowing or not @wake.strokes.is_empty()
 
   var before = await frame_time()
   loop {
     now = await frame_time()
-    @trombone.wait((now - before).clamp(0, longest_frame))
+    pass((now - before).clamp(0, longest_frame))
     before = now
   }
 }

@@ -3,6 +3,7 @@ import ../rules/horn { Horn }
 import ../rules/layout { Point }
 import ../rules/notes
 import ../rules/spots
+import ../rules/trail { Stroke }
 import ../rules/tube { Harmonic }
 import ../state/player
 import ./colors { hue }
@@ -37,8 +38,10 @@ pub view Chart() {
         <Rungs current={player.trombone.harmonic}/>
       </svg>
       <Ladder trombone={player.trombone}/>
+      <Wake strokes={player.wake.strokes}/>
       <Cursor trombone={player.trombone}/>
       for harmonic in 1..=tube.top_harmonic { <NotesOfRung harmonic={harmonic}/> }
+      <CrackLabel strokes={player.wake.strokes}/>
     </svg>
   </div>
 }
@@ -111,4 +114,35 @@ view Cursor(trombone: Horn) {
     <circle class="ring" cx="{note.x}%" cy="{note.y}%" r="17"/>
     <circle class="lips" cx="{lips.x}%" cy="{lips.y}%" r="4"/>
   </g>
+}
+
+view Wake(strokes: [Stroke]) {
+  for stroke in strokes {
+    <line
+      class="wake"
+      class.crack={stroke.is_crack}
+      style.--hue={hue(stroke.harmonic)}
+      style.animation-duration="{trail.lifetime}ms"
+      x1="{stroke.from.x}%"
+      y1="{stroke.from.y}%"
+      x2="{stroke.to.x}%"
+      y2="{stroke.to.y}%"
+    />
+  }
+}
+
+// Only the latest crack is labeled, since a quick rip makes several.
+view CrackLabel(strokes: [Stroke]) {
+  crack = strokes.last_where(stroke => stroke.is_crack) else return
+
+  <text
+    class="crack-label"
+    key={crack.id}
+    style.animation-duration="{trail.lifetime}ms"
+    x="{crack.to.x}%"
+    y="{(crack.from.y + crack.to.y) / 2.0}%"
+    dx={if crack.to.x > 50.0 { -54 } else { 54 }}
+  >
+    "crack!"
+  </text>
 }
