@@ -3,6 +3,8 @@ import ./notes { Note }
 import ./tube { Harmonic, Slide }
 
 pub const last_position = 7
+pub const lowest_note = note_with_slide_closed(1) - (last_position - 1)
+pub const highest_note = note_with_slide_closed(tube.top_harmonic)
 
 // Each position is a semitone lower than the one before it.
 pub type Position = Int where 1 <= it <= last_position

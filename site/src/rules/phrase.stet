@@ -1,0 +1,118 @@
+// Reads a typed phrase, such as "Bb2 F3 - | G . Bb". Each note, hold or rest is one beat.
+import ./notes { Note }
+import ./spots
+
+// The first note needs something to be near, if it has no octave. This is F3.
+const middle_of_range = 53
+
+const letters = "CDEFGAB"
+const semitones_above_c = [0, 2, 4, 5, 7, 9, 11]
+
+pub table Accidental | shift: Int | sign: Str {
+  flat               | -1         | "♭"
+  natural            | 0          | ""
+  sharp              | 1          | "♯"
+}
+
+type Letter = Int where 0 <= it < 7
+
+// A note as it was written, since F♯ and G♭ are on different lines of the staff.
+pub data Spelling { letter: Letter, accidental: Accidental, octave: Int }
+
+pub fn Spelling.name(self) -> Text { "{Char(letters[@letter])}{@accidental.sign}{@octave}" }
+
+fn Spelling.number(self) -> Int {
+  12 * (@octave + 1) + semitones_above_c[@letter] + @accidental.shift
+}
+
+// `rests` counts the beats of silence that follow the note.
+pub data Written { spelling: Spelling, note: Note, beats: Int = 1, rests: Int = 0 }
+
+pub table Fault | explanation: Str {
+  not_a_note    | "isn't a note. Write one like F3, Bb2 or C#4, with a space after it."
+  too_low       | "is below E1, the lowest pedal note."
+  in_the_gap    | "falls in the gap between the first two rungs, where the slide can't reach."
+  too_high      | "is above D5, the top of this chart."
+}
+
+pub data Mistake { key word: Text, fault: Fault }
+
+// A word that's a mistake is left out, so that the rest can still be played.
+pub data Phrase { notes: List<Written> = [], mistakes: List<Mistake> = [] }
+
+pub fn read(text: Str) -> Phrase {
+  var phrase = Phrase {}
+  for word in words(text) {
+    if word is "-" | "." { phrase.add_beat(word == ".") } else { phrase.add_note(word) }
+  }
+
+  phrase
+}
+
+// Bar lines and commas are only for the eye. A phone turns "--" and "..." into one character each.
+const respellings: List<(Text, Text)> = [
+  ("|", " "),
+  (",", " "),
+  ("\u{a0}", " "),
+  ("–", "-"),
+  ("—", "--"),
+  ("…", "..."),
+  ("-", " - "),
+  (".", " . "),
+]
+
+fn words(text: Str) -> List<Text> {
+  var spaced: Text = text
+  for (from, to) in respellings { spaced = spaced.replace(from, to) }
+  var found = List<Text>()
+  for word in spaced.words() { found.push(word) }
+  found
+}
+
+// A hold lengthens whatever came just before it, whether that's a note or a rest.
+fn Phrase.add_beat(edit self, is_rest: Bool) {
+  if @notes.is_empty() { return }
+  edit last = @notes[@notes.size - 1]
+  if is_rest or last.rests > 0 { last.rests += 1 } else { last.beats += 1 }
+}
+
+fn Phrase.add_note(edit self, word: Str) {
+  written = read_note(word, @notes.last()?.note else middle_of_range) catch fault {
+    if not @mistakes.any(mistake => mistake.word == word) {
+      @mistakes.push(Mistake { word, fault })
+    }
+
+    return
+  }
+
+  @notes.push(written)
+}
+
+fn read_note(word: Str, near: Note) -> Written {
+  spelling = spell(word, near) else fail Fault.not_a_note
+  number = spelling.number()
+  if number < spots.lowest_note { fail Fault.too_low }
+  if number > spots.highest_note { fail Fault.too_high }
+  if spots.of_note(number).is_empty() { fail Fault.in_the_gap }
+  Written { spelling, note: number }
+}
+
+fn spell(word: Str, near: Note) -> Spelling? {
+  capitals = word.replace("♭", "b").replace("♯", "#").upper_ascii()
+  letter = try letters.find(try capitals.bytes.first())
+  (accidental, digits) = cut_accidental(capitals[1..])
+  lowest = Spelling { letter, accidental, octave: 0 }
+  octave = match digits.size {
+    0 => (near - lowest.number() + 6) / 12
+    1 => try digits.to_int()
+    else => return none
+  }
+
+  Spelling { ..lowest, octave }
+}
+
+fn cut_accidental(text: Str) -> (Accidental, Str) {
+  if text.strip_prefix("B") is some(rest) { return (:flat, rest) }
+  if text.strip_prefix("#") is some(rest) { return (:sharp, rest) }
+  (:natural, text)
+}

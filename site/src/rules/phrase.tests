@@ -1,0 +1,36 @@
+fn names(text: Str) -> Text { read(text).notes.map(it => it.spelling.name()).join(" ") }
+fn numbers(text: Str) -> List<Int> { read(text).notes.map(it => Int(it.note)) }
+fn rhythm(text: Str) -> List<(Int, Int)> { read(text).notes.map(it => (it.beats, it.rests)) }
+fn faults(text: Str) -> List<Fault> { read(text).mistakes.map(it => it.fault) }
+
+test "notes are read in either case, and keep their spelling" {
+  expect names("bb2 B3, f#3 | G♭3\nC♯4") == "B♭2 B3 F♯3 G♭3 C♯4"
+  expect numbers("bb2 B3, f#3 | G♭3\nC♯4") == [46, 59, 54, 54, 61]
+  expect numbers("Cb4 B#3") == [59, 60]
+}
+
+test "a note with no octave is the nearest to the one before it" {
+  expect names("C D E F G A B C") == "C3 D3 E3 F3 G3 A3 B3 C4"
+  expect names("C4 b bb F") == "C4 B3 B♭3 F3"
+  expect names("C3 F#") == "C3 F♯3"
+}
+
+test "a dash holds and a dot rests" {
+  expect rhythm("- . F3 - - G3 . - A3-.") == [(3, 0), (1, 2), (2, 1)]
+  expect rhythm("F3— G3…") == [(3, 0), (1, 3)]
+}
+
+test "each mistake is reported once, and the rest of the phrase is kept" {
+  expect faults("H3 Eb1 C2 Eb5 H3") == [:not_a_note, :too_low, :in_the_gap, :too_high]
+  expect names("E1 H3 D5") == "E1 D5"
+  for word in ["F33", "F+3", "Fbb3", "#", "é", "Bé", "F3G3", "C99999999999999999999"] {
+    expect faults(word) == [:not_a_note]
+  }
+}
+
+test "whatever is typed, every note that's kept can be played" (text: Text, picks: List<u8>) {
+  pieces: List<Text> = ["C", "e", "B", "b", "#", "♭", "0", "2", "9", " ", " ", "-", ".", text]
+  for written in read(picks.map(pick => pieces[pick % pieces.size]).join("")).notes {
+    expect not spots.of_note(written.note).is_empty()
+  }
+}
