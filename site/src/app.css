@@ -1,6 +1,8 @@
-main { max-width: 110rem; margin: 0 auto; }
+main { display: grid; grid-template-columns: minmax(0, 1fr) clamp(26rem, 30vw, 34rem); }
 
 .stage {
+  position: sticky;
+  top: 0;
   display: flex;
   flex-direction: column;
   gap: 0.4rem;

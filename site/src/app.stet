@@ -1,11 +1,14 @@
+import widgets/tooltips
 import ./sound/speaker { BrowserSpeaker, Speaker }
 import ./state/player
 import ./views/chart { Chart }
 import ./views/instrument { Instrument }
+import ./views/phrase_panel { PhrasePanel }
 import ./views/readout { Readout }
 
 with Speaker = BrowserSpeaker {}
 
+// Space belongs to the phrase's field and buttons while one of them has the focus.
 fn press_key(event: KeyEvent) {
   if event.key != " " { return }
   event.prevent_default()
@@ -13,8 +16,11 @@ fn press_key(event: KeyEvent) {
 }
 
 view Page() {
-  <main on.keydown={press_key(event)} on.keyup={if event.key == " " { player.end_breath(:key) }}>
-    <section class="stage" aria-label="The trombone">
+  <main
+    on.keydown={if event.target_is_self { press_key(event) }}
+    on.keyup={if event.key == " " { player.end_breath(:key) }}
+  >
+    <section class="stage" aria-label="The trombone" on.keydown={press_key(event)}>
       <header>
         <h1>"Lips " <i>"and"</i> " Slide"</h1>
         <p>"Hold " <kbd>"Space"</kbd> " or press the chart to blow, then move."</p>
@@ -40,6 +46,8 @@ view Page() {
         <p class="axis slide">"← in" <b>"Slide position"</b> "out →"</p>
       </div>
     </section>
+    <PhrasePanel/>
+    <tooltips.Tooltips/>
   </main>
 }
 

@@ -1,4 +1,5 @@
 // The chart of curved ladders, which is also the surface that the horn is played on.
+import browser
 import ../rules/horn { Horn }
 import ../rules/layout { Point }
 import ../rules/notes
@@ -19,6 +20,9 @@ fn press(event: PointerEvent) {
   player.start_breath(:pointer(event.id))
 }
 
+// Someone who comes back from typing a phrase expects Space to blow, and not to type.
+fn take_keys() { document.element("div#chart").focus(prevent_scroll: true) }
+
 pub view Chart() {
   <div
     id="chart"
@@ -26,6 +30,7 @@ pub view Chart() {
     tabindex="0"
     aria-label="Trombone chart"
     class.blowing={player.trombone.is_blowing}
+    on.pointerenter={take_keys()}
     on.pointerdown={press(event)}
     on.pointermove={follow(event)}
     on.pointerup={player.end_breath(:pointer(event.id))}

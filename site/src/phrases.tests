@@ -1,0 +1,85 @@
+import test_tabs { BrowserTab, css, open_tab }
+import ./helpers { QuietSpeaker, is_blowing, point_at_dot, text }
+import ./sound/speaker { Speaker }
+import ./state/sheet { Example }
+
+with test_tabs, Speaker = QuietSpeaker {}
+
+fn in_entry(number: Int, selector: Str) -> Text { css(".score li:nth-child({number}) {selector}") }
+
+test "a typed phrase gets the positions that save travel" {
+  tab = open_tab("/")
+  tab.type("Phrase", "c3 f3 g3 bb3")
+  expect text(tab, ".score .note small") == "C3 | F3 | G3 | B♭3"
+  expect text(tab, ".score .note b") == "6 | 6 | 4 | 5"
+
+  // The slide is at 495, 493, 279 and 368 mm, where a beginner's is at 495, 2, 279 and 0.
+  expect text(tab, ".summary dd") == "31 cm | 105 cm | 1"
+  expect tab.name_of(in_entry(4, ".note")) == "B♭3 in position 5, on harmonic 5"
+}
+
+test "each kind of move has its own sign and its own words" {
+  tab = open_tab("/")
+  tab.type("Phrase", "A2 Bb2 F3 F3 Bb3 . A3")
+  for i, (sign, words) in [
+    (".smear", "A2 to B♭2 smears along harmonic 2"),
+    (".crack", "B♭2 to F3 always cracks, since no harmonic reaches both"),
+    (".repeat", "F3 to F3 is the same note again"),
+    (".elsewhere", "F3 to B♭3 cracks here, but smears from position 6 to 1"),
+  ] {
+    expect tab.is_visible(in_entry(i + 1, sign))
+    expect tab.name_of(in_entry(i + 1, ".join")) == words
+  }
+
+  expect tab.texts(in_entry(5, ".rest")) == ["rest"] and tab.count(css(".join")) == 4
+  expect tab.count(css(".smear-line")) == 1 and tab.count(in_entry(1, ".smear-line")) == 1
+}
+
+test "the staff puts each note on its own line" {
+  tab = open_tab("/")
+  tab.type("Phrase", "D3 F#3 Gb3 - E2 G4")
+  for i, (y, ledgers) in [(0.0, 0), (-7.0, 0), (-10.5, 0), (21.0, 1), (-35.0, 3)] {
+    expect tab.attribute(in_entry(i + 1, ".symbol"), "transform") == "translate(20 {y})"
+    expect tab.count(in_entry(i + 1, ".ledger")) == ledgers
+  }
+
+  expect tab.count(css(".hollow")) == 1 and tab.count(in_entry(3, ".hollow")) == 1
+}
+
+test "mistakes are explained, and the rest of the phrase is still planned" {
+  tab = open_tab("/")
+  tab.type("Phrase", "Bb2 C2 F5 la F3 H2")
+  expect tab.texts(css(".mistakes p")) == [
+    "C2 falls in the gap between the first two rungs, where the slide can't reach.",
+    "F5 is above D5, the top of this chart.",
+    "la isn't a note. Write one like F3, Bb2 or C#4, with a space after it.",
+    "The score also leaves out 1 other word.",
+  ]
+  expect text(tab, ".score .note small") == "B♭2 | F3"
+}
+
+test "an empty field invites a phrase, and every example fills it without a mistake" {
+  tab = open_tab("/")
+  tab.type("Phrase", "")
+  expect tab.is_visible("Type a few notes to see where the slide should go.")
+  for example in Example.all {
+    tab.click(example.title)
+    expect tab.value("Phrase") == example.text and tab.count(css(".mistakes p")) == 0
+    expect text(tab, ".examples [aria-pressed=true]") == example.title
+  }
+}
+
+test "Space types in the field and presses a button, until the pointer is back on the chart" {
+  tab = open_tab("/")
+  tab.press_in("Taps", "space")
+  expect tab.value("Phrase") == Example.taps.text
+
+  tab.type("Phrase", "F3")
+  tab.key_down("space")
+  expect not is_blowing(tab)
+  tab.key_up("space")
+
+  point_at_dot(tab, 3, 1)
+  tab.key_down("space")
+  expect is_blowing(tab) and tab.value("Phrase") == "F3 "
+}

@@ -1,0 +1,36 @@
+.panel {
+  display: flex;
+  flex-direction: column;
+  gap: 0.7rem;
+  padding: 1.1rem 1.25rem;
+  border-left: 1px solid var(--line);
+  background: var(--panel);
+}
+
+header { display: flex; align-items: center; justify-content: space-between; }
+h2 { margin: 0; font: 700 1.5rem var(--font-heading); }
+p { margin: 0; }
+small { color: var(--quiet); font-size: 0.75rem; }
+
+.examples { display: flex; flex-wrap: wrap; gap: 0.3rem; }
+.examples button { padding-inline: 0.5rem; border-radius: 1rem; font-size: 0.75rem; }
+.examples [aria-pressed="true"] { border-color: var(--brass); color: var(--brass); }
+
+textarea {
+  display: block;
+  width: 100%;
+  min-height: 4rem;
+  max-height: 10rem;
+  background: var(--night);
+  font: 1rem / 1.4 ui-monospace, "Liberation Mono", monospace;
+}
+
+.mistakes { color: #ffb4a9; font-size: 0.85rem; overflow-wrap: anywhere; }
+.mistakes:not(:has(p)) { position: absolute; }
+.invitation { padding: 2.5rem 0; color: var(--quiet); text-align: center; }
+
+.summary { display: flex; justify-content: space-between; gap: 1rem; margin: 0; }
+.summary div { display: flex; flex-direction: column-reverse; }
+dt { color: var(--quiet); font-size: 0.75rem; font-weight: 400; }
+dd { margin: 0; font: 700 1.5rem / 1.1 var(--font-heading); }
+.best { color: var(--brass); }

@@ -1,0 +1,78 @@
+// The field for a phrase, and what the page makes of it.
+import ../rules/phrase { Mistake }
+import ../rules/score { Score }
+import ../state/sheet { Example }
+import ./score_list { ScoreList }
+
+const most_mistakes_shown = 3
+
+pub view PhrasePanel() {
+  <section class="panel" aria-labelledby="phrase-title">
+    <header>
+      <h2 id="phrase-title">"Plan a phrase"</h2>
+    </header>
+    <div class="examples" role="group" aria-label="Examples">
+      for example in Example.all {
+        <button
+          class="small"
+          aria-pressed={sheet.text == example.text}
+          on.click={sheet.write(example.text)}
+        >
+          {example.title}
+        </button>
+      }
+    </div>
+    <PhraseField/>
+    <Mistakes mistakes={sheet.typed.mistakes}/>
+    if sheet.planned.entries.is_empty() {
+      <p class="invitation">"Type a few notes to see where the slide should go."</p>
+    } else {
+      <Summary planned={sheet.planned}/>
+      <ScoreList entries={sheet.planned.entries}/>
+    }
+  </section>
+}
+
+view PhraseField() {
+  <div>
+    <textarea
+      aria-label="Phrase"
+      aria-describedby="phrase-hint"
+      maxlength="2000"
+      spellcheck="false"
+      autocapitalize="off"
+      autocomplete="off"
+      value={sheet.text}
+      on.input={sheet.write(value)}
+    ></textarea>
+    <small id="phrase-hint">"Write notes like Bb2 or F#3. A dash holds and a dot rests."</small>
+  </div>
+}
+
+view Mistakes(mistakes: [Mistake]) {
+  shown = min(mistakes.size, most_mistakes_shown)
+
+  <div class="mistakes" role="status">
+    for mistake in mistakes[..shown] {
+      <p><b>{mistake.word}</b>" {mistake.fault.explanation}"</p>
+    }
+    if mistakes.size > shown {
+      <p>
+        "The score also leaves out {(mistakes.size - shown).with_noun("other word", "other words")}."
+      </p>
+    }
+  </div>
+}
+
+fn centimeters(millimeters: Int) -> Text { "{((millimeters + 5) / 10).with_commas()} cm" }
+
+view Summary(planned: Score) {
+  <dl class="summary">
+    <div><dt>"least arm travel"</dt><dd class="best">{centimeters(planned.travel)}</dd></div>
+    <div data-tip="The travel if every note is played as near to first position as it can be">
+      <dt>"beginner's way"</dt>
+      <dd>{centimeters(planned.travel_by_habit)}</dd>
+    </div>
+    <div><dt>"true smears"</dt><dd>"{planned.smear_count()}"</dd></div>
+  </dl>
+}

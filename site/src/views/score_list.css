@@ -1,0 +1,52 @@
+.score {
+  display: grid;
+  flex: none;
+  grid-template-columns: repeat(var(--columns), minmax(0, 1fr));
+  row-gap: 0.15rem;
+  margin: 0;
+  padding: 0 0 0 28px;
+  overflow: clip;
+  list-style: none;
+}
+
+li { margin: 0; }
+.marks { display: flex; align-items: start; padding-left: 4px; }
+button { display: grid; justify-items: center; gap: 0; padding: 0; cursor: pointer; outline-offset: -2px; }
+button:hover { filter: brightness(1.25); }
+
+.note { flex: none; width: 32px; }
+.note small { color: var(--quiet); font-size: 0.72rem; line-height: 1.5; }
+
+.note b {
+  width: 26px;
+  border-radius: 50%;
+  background: oklch(0.82 0.13 var(--hue));
+  color: var(--night);
+  font-size: 1rem;
+  line-height: 26px;
+  text-align: center;
+}
+
+.join, .rest { flex: 1; height: 26px; align-items: center; }
+.rest { color: var(--quiet); font: italic 0.85rem / 26px var(--font-heading); text-align: center; }
+
+.smear, .elsewhere, .crack, .repeat { display: grid; place-items: center; height: 18px; }
+.smear, .elsewhere { width: 26px; border-radius: 9px; }
+.smear { background: oklch(0.82 0.14 var(--hue) / 0.22); color: oklch(0.88 0.14 var(--hue)); stroke-width: 3.5; }
+.elsewhere { border: 1px dashed #6b7090; color: var(--quiet); stroke-width: 1.5; }
+.crack { color: var(--crack); }
+.repeat { color: var(--quiet); }
+svg { width: 18px; fill: none; stroke: currentColor; stroke-linecap: round; }
+
+.legend {
+  --hue: 84;
+  display: flex;
+  flex-wrap: wrap;
+  gap: 0.3rem 0.9rem;
+  margin: 0;
+  padding: 0;
+  color: var(--quiet);
+  font-size: 0.75rem;
+}
+
+.legend li { display: flex; align-items: center; gap: 0.35rem; }
