@@ -1,0 +1,96 @@
+// The page's own playing. It only moves the hand and the breath, as a person does, so it's the horn
+// that decides whether a move smears or cracks.
+import ./horn { Hand }
+import ./score { Entry }
+import ./spots { Spot }
+import ./tube { Slide }
+
+// All in milliseconds.
+const beat = 400.0
+const smear_time = 220.0
+const tongue_time = 90.0
+const lead_in = 120.0
+const slow_move = 900.0
+
+// `entry` is the note of the score that this belongs to.
+data Gesture { entry: Int, from: Spot, to: Spot, duration: F64, is_blowing: Bool }
+
+pub data Pose { entry: Int, hand: Hand, is_blowing: Bool }
+
+fn blown(entry: Int, from: Spot, to: Spot, duration: F64) -> Gesture {
+  Gesture { entry, from, to, duration, is_blowing: true }
+}
+
+fn silent(entry: Int, from: Spot, to: Spot, duration: F64) -> Gesture {
+  Gesture { entry, from, to, duration, is_blowing: false }
+}
+
+fn between(from: Int, to: Int, fraction: F64) -> Int {
+  from + (F64(to - from) * fraction).round().to_int_clamped()
+}
+
+// The lips move in rungs and not in hertz, which keeps them on the curve all through a smear.
+fn Gesture.pose(self, fraction: F64) -> Pose {
+  eased = fraction * fraction * (3.0 - 2.0 * fraction)
+  slide = Slide(between(@from.slide(), @to.slide(), eased))
+  height = between(@from.harmonic * horn.rung_gap, @to.harmonic * horn.rung_gap, eased)
+  hand = Hand { slide, lips: tube.fundamental(slide) * height / horn.rung_gap }
+  Pose { entry: @entry, hand, is_blowing: @is_blowing }
+}
+
+pub type Performance { gestures: List<Gesture>, at: Size = 0, elapsed: F64 = 0.0 }
+
+// Returns none once it's over. No gesture is skipped, however long a frame takes, since missing
+// the silence between two notes would crack the second.
+pub fn Performance.advance(edit self, milliseconds: F64) -> Pose? {
+  gesture = try @gestures.get(@at)
+  @elapsed += milliseconds
+  if @elapsed < gesture.duration { return gesture.pose(@elapsed / gesture.duration) }
+  @elapsed -= gesture.duration
+  @at += 1
+  gesture.pose(1.0)
+}
+
+// Smears wherever the score has one, and tongues the other notes.
+pub fn of_score(entries: [Entry]) -> Performance {
+  var gestures = List<Gesture>()
+  for i, entry in entries {
+    here = entry.spot
+    next = entries.get(i + 1)?.spot else here
+    length = F64(entry.written.beats) * beat
+    if i == 0 { gestures.push(silent(i, here, here, lead_in)) }
+    if entry.join == :smear {
+      gestures.push(blown(i, here, here, length - smear_time))
+      gestures.push(blown(i, here, next, smear_time))
+    } else {
+      gestures.push(blown(i, here, here, length - tongue_time))
+      gestures.push(silent(i, here, next, tongue_time + F64(entry.written.rests) * beat))
+    }
+  }
+
+  Performance { gestures }
+}
+
+pub fn of_note(entries: [Entry], i: Int) -> Performance {
+  spot = entries[i].spot
+  Performance { gestures: [silent(i, spot, spot, 0.0), blown(i, spot, spot, 1.5 * beat)] }
+}
+
+// Tries one move slowly and in one breath. If it smears in other positions, that's played next.
+pub fn of_join(entries: [Entry], i: Int) -> Performance {
+  var gestures = attempt(i, entries[i].spot, entries[i + 1].spot, lead_in)
+  if entries[i].join is some(:elsewhere(other)) {
+    gestures += attempt(i, other.from, other.to, beat)
+  }
+
+  Performance { gestures }
+}
+
+fn attempt(i: Int, from: Spot, to: Spot, pause: F64) -> List<Gesture> {
+  [
+    silent(i, from, from, pause),
+    blown(i, from, from, beat),
+    blown(i, from, to, slow_move),
+    blown(i + 1, to, to, beat),
+  ]
+}
