@@ -12,7 +12,7 @@ with Speaker = BrowserSpeaker {}
 fn press_key(event: KeyEvent) {
   if event.key != " " { return }
   event.prevent_default()
-  player.start_breath(:key)
+  if not event.repeat { player.start_breath(:key) }
 }
 
 view Page() {

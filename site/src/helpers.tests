@@ -5,6 +5,7 @@ import ./sound/synth { Tone }
 pub data QuietSpeaker {}
 
 pub QuietSpeaker is Speaker {
+  fn prepare(self) {}
   fn play(self, _tone: Tone) {}
 }
 

@@ -5,12 +5,15 @@ import ./synth { Synth, Tone }
 
 // This is a port so that a page test can hear what's played.
 pub port Speaker {
+  // A browser only lets sound start at a press, so call this there if the first note comes later.
+  prepare()
   play(tone: Tone)
 }
 
 pub data BrowserSpeaker {}
 
 pub BrowserSpeaker is Speaker {
+  fn prepare(self) { start_audio() }
   fn play(self, tone: Tone) { request(tone) }
 }
 
@@ -21,10 +24,13 @@ pub var status = Status.asleep
 var audio: AudioContext? = none
 var wanted = Tone {}
 
-// A browser allows sound only after a press, so the audio starts with the first note.
 fn request(tone: Tone) {
+  if tone.breath != @wanted.breath { start_audio() }
   @wanted = tone
-  if @audio is none and tone.breath > 0 {
+}
+
+fn start_audio() {
+  if @audio is none {
     if window.supports("AudioContext") { @audio = AudioContext() } else { @status = :unavailable }
   }
 

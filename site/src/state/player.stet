@@ -1,5 +1,6 @@
 // The one horn on the page, and whoever is playing it.
 import ../rules/horn { Hand, Horn }
+import ../rules/performance { Performance }
 import ../rules/trail { Trail }
 import ../sound/speaker { Speaker }
 import ../sound/synth { Tone }
@@ -13,6 +14,16 @@ pub type Breath = key | pointer(Int)
 pub var trombone = Horn(Hand.on(4, 0))
 pub var wake = Trail()
 var breaths: List<Breath> = []
+
+// The page has the horn for as long as there's a performance.
+var show: Performance? = none
+pub live is_performing = @show is not none
+
+// The note of the score that the performance has reached.
+pub var current_entry: Int? = none
+
+// How fast a performance goes, in percent.
+pub var speed = 100
 
 // How hard the breath is, in percent.
 pub var force = 70
@@ -31,7 +42,14 @@ task sound_the_horn {
 
 pub fn set_force(percent: Int) { @force = percent }
 
-pub fn move_to(hand: Hand) {
+pub fn set_speed(percent: Int) { @speed = percent }
+
+// A pointer that's only passing over the chart doesn't disturb a performance.
+pub fn point_at(hand: Hand) {
+  if not @is_performing { move_to(hand) }
+}
+
+fn move_to(hand: Hand) {
   is_crack = @trombone.move_to(hand)
   @wake.follow(@trombone, is_crack: is_crack)
 }
@@ -42,6 +60,7 @@ fn set_blowing(is_blowing: Bool) {
 }
 
 pub fn start_breath(breath: Breath) {
+  stop_performing()
   if not @breaths.has(breath) { @breaths.push(breath) }
   set_blowing(true)
 }
@@ -53,18 +72,42 @@ pub fn end_breath(breath: Breath) {
 }
 
 pub fn fall_silent() {
+  @show = none
+  @current_entry = none
   @breaths.clear()
   set_blowing(false)
 }
 
+pub fn perform(take wanted: Performance) {
+  fall_silent()
+  @show = wanted
+  Speaker.prepare()
+}
+
+pub fn stop_performing() {
+  if @is_performing { fall_silent() }
+}
+
+fn continue_performance(milliseconds: Size) {
+  edit playing = @show else return
+  pose = playing.advance(F64(milliseconds * @speed) / 100.0) else return fall_silent()
+  @current_entry = pose.entry
+
+  // The breath stops before the hand moves and starts after it, so that neither cracks.
+  if not pose.is_blowing { set_blowing(false) }
+  move_to(pose.hand)
+  set_blowing(pose.is_blowing)
+}
+
 fn pass(milliseconds: Size) {
+  continue_performance(milliseconds)
   @trombone.wait(milliseconds)
   @wake.wait(milliseconds)
   @wake.follow(@trombone)
 }
 
 task keep_time {
-  run while @trombone.is_blowing or not @wake.strokes.is_empty()
+  run while @is_performing or @trombone.is_blowing or not @wake.strokes.is_empty()
 
   var before = await frame_time()
   loop {

@@ -1,6 +1,7 @@
 // The phrase that's been typed, and the score that follows from it.
 import ../rules/phrase
 import ../rules/score
+import ./player
 
 pub table Example | title: Str     | text: Str {
   blues           | "Blues lick"   | "C3 Eb3 F3 F#3 G3 - Bb3 C4 - Bb3 G3 Gb3 F3 Eb3 C3 Bb2 C3 - -"
@@ -14,4 +15,7 @@ pub var text: Text = Example.blues.text
 pub live typed = phrase.read(@text)
 pub live planned = score.plan(@typed.notes) else panic("a phrase only keeps playable notes")
 
-pub fn write(new_text: Str) { @text = new_text }
+pub fn write(new_text: Str) {
+  player.stop_performing()
+  @text = new_text
+}

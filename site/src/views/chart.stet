@@ -11,11 +11,12 @@ import ./colors { hue }
 
 fn follow(event: PointerEvent) {
   at = Point { x: 100.0 * event.x / event.width, y: 100.0 * event.y / event.height }
-  player.move_to(layout.hand_at(at))
+  player.point_at(layout.hand_at(at))
 }
 
 fn press(event: PointerEvent) {
   if event.button != 0 { return }
+  player.stop_performing()
   follow(event)
   player.start_breath(:pointer(event.id))
 }

@@ -7,7 +7,6 @@
   background: var(--panel);
 }
 
-header { display: flex; align-items: center; justify-content: space-between; }
 h2 { margin: 0; font: 700 1.5rem var(--font-heading); }
 p { margin: 0; }
 small { color: var(--quiet); font-size: 0.75rem; }
@@ -24,6 +23,11 @@ textarea {
   background: var(--night);
   font: 1rem / 1.4 ui-monospace, "Liberation Mono", monospace;
 }
+
+.transport, .transport label { display: flex; align-items: center; gap: 0.6rem; }
+.transport .primary { width: 6.5rem; margin-right: 0.6rem; }
+.transport label { flex: 1; color: var(--quiet); font-size: 0.8rem; }
+.transport input { flex: 1; width: 0; }
 
 .mistakes { color: #ffb4a9; font-size: 0.85rem; overflow-wrap: anywhere; }
 .mistakes:not(:has(p)) { position: absolute; }

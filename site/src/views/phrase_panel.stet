@@ -1,6 +1,9 @@
 // The field for a phrase, and what the page makes of it.
+import icons { Icon }
+import ../rules/performance
 import ../rules/phrase { Mistake }
 import ../rules/score { Score }
+import ../state/player
 import ../state/sheet { Example }
 import ./score_list { ScoreList }
 
@@ -8,9 +11,7 @@ const most_mistakes_shown = 3
 
 pub view PhrasePanel() {
   <section class="panel" aria-labelledby="phrase-title">
-    <header>
-      <h2 id="phrase-title">"Plan a phrase"</h2>
-    </header>
+    <h2 id="phrase-title">"Plan a phrase"</h2>
     <div class="examples" role="group" aria-label="Examples">
       for example in Example.all {
         <button
@@ -24,6 +25,7 @@ pub view PhrasePanel() {
     </div>
     <PhraseField/>
     <Mistakes mistakes={sheet.typed.mistakes}/>
+    <Transport/>
     if sheet.planned.entries.is_empty() {
       <p class="invitation">"Type a few notes to see where the slide should go."</p>
     } else {
@@ -46,6 +48,37 @@ view PhraseField() {
       on.input={sheet.write(value)}
     ></textarea>
     <small id="phrase-hint">"Write notes like Bb2 or F#3. A dash holds and a dot rests."</small>
+  </div>
+}
+
+fn play_or_stop() {
+  if player.is_performing {
+    player.stop_performing()
+  } else {
+    player.perform(performance.of_score(sheet.planned.entries))
+  }
+}
+
+view Transport() {
+  <div class="transport">
+    <button class="primary" disabled={sheet.planned.entries.is_empty()} on.click={play_or_stop()}>
+      if player.is_performing {
+        <Icon name={icons.square}/>"Stop"
+      } else {
+        <Icon name={icons.play}/>"Play"
+      }
+    </button>
+    <label>
+      "Speed"
+      <input
+        type="range"
+        min="25"
+        max="175"
+        step="5"
+        value={player.speed}
+        on.input={player.set_speed(value)}
+      />
+    </label>
   </div>
 }
 

@@ -27,6 +27,8 @@ button:hover { filter: brightness(1.25); }
   text-align: center;
 }
 
+[aria-current="true"] b { background: white; box-shadow: 0 0 12px 3px oklch(0.82 0.16 var(--hue)); }
+
 .join, .rest { flex: 1; height: 26px; align-items: center; }
 .rest { color: var(--quiet); font: italic 0.85rem / 26px var(--font-heading); text-align: center; }
 
@@ -50,3 +52,4 @@ svg { width: 18px; fill: none; stroke: currentColor; stroke-linecap: round; }
 }
 
 .legend li { display: flex; align-items: center; gap: 0.35rem; }
+.hint { margin: 0; color: var(--quiet); font-size: 0.75rem; }

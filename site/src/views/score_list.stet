@@ -1,8 +1,10 @@
 // The score: each note on a staff, above its slide position and the mark that leads to the next.
 import icons { Icon }
+import ../rules/performance
 import ../rules/phrase { Written }
 import ../rules/score { Entry }
 import ../rules/smears { Join }
+import ../state/player
 import ./colors { hue }
 import ./staff { Staff }
 
@@ -14,12 +16,16 @@ pub view ScoreList(entries: [Entry]) {
   <ol class="score" aria-label="Suggested positions" style.--columns={notes_in_a_row}>
     for i, entry in entries key i {
       next = entries.get(i + 1)?.written
-      <li style.--hue={hue(entry.spot.harmonic)}>
+      <li aria-current={player.current_entry == i} style.--hue={hue(entry.spot.harmonic)}>
         <Staff entry={entry} next={next} room={room} has_clef={i % notes_in_a_row == 0}/>
         <div class="marks">
-          <PositionMark entry={entry}/>
+          <PositionMark entry={entry} on.click={player.perform(performance.of_note(entries, i))}/>
           if entry.join is some(join) and next is some(target) {
-            <JoinMark join={join} description={describe(join, entry, target)}/>
+            <JoinMark
+              join={join}
+              description={describe(join, entry, target)}
+              on.click={player.perform(performance.of_join(entries, i))}
+            />
           } else if entry.written.rests > 0 {
             <span class="rest">"rest"</span>
           }
@@ -30,11 +36,11 @@ pub view ScoreList(entries: [Entry]) {
   <Legend/>
 }
 
-view PositionMark(entry: Entry) {
+view PositionMark(entry: Entry, ...button) {
   name = entry.written.spelling.name()
   description = "{name} in position {entry.spot.position}, on harmonic {entry.spot.harmonic}"
 
-  <button class="plain note" aria-label={description} data-tip={description}>
+  <button class="plain note" aria-label={description} data-tip={description} ...>
     <b>"{entry.spot.position}"</b>
     <small>{name}</small>
   </button>
@@ -51,8 +57,8 @@ fn describe(join: Join, from: Entry, to: Written) -> Text {
   }
 }
 
-view JoinMark(join: Join, description: Str) {
-  <button class="plain join" aria-label={description} data-tip={description}>
+view JoinMark(join: Join, description: Str, ...button) {
+  <button class="plain join" aria-label={description} data-tip={description} ...>
     match join {
       :repeat => <span class="repeat"><Icon name={icons.equal}/></span>
       :smear => <SmearSign/>
@@ -78,4 +84,7 @@ view Legend() {
     <li><ElsewhereSign/>"only in other positions"</li>
     <li><CrackSign/>"cracks"</li>
   </ul>
+  <p class="hint">
+    "A number is a slide position, in its harmonic's color. Press one to hear its note, or press a mark to hear that move tried in one breath."
+  </p>
 }

@@ -1,0 +1,80 @@
+import test_tabs { BrowserTab, becomes_true, css, open_tab, wait }
+import ./helpers { QuietSpeaker, is_blowing, note, point_at_dot, text }
+import ./sound/speaker { Speaker }
+
+with test_tabs, Speaker = QuietSpeaker {}
+
+// Gives a tab that's sounding the phrase's first note.
+fn playing(phrase: Str) -> BrowserTab {
+  tab = open_tab("/")
+  tab.type("Phrase", phrase)
+  tab.click("Play")
+  wait(250ms)
+  tab
+}
+
+test "Play sounds each note at its suggested spot, lights it in the score, and ends" {
+  tab = playing("C3 F3 - G3")
+  expect is_blowing(tab) and note(tab) == "C3"
+  wait(500ms)
+  expect text(tab, ".readout .sum") == "4 × 43.6 = 174.6 Hz"
+  expect text(tab, "[aria-current=true] small") == "F3"
+  wait(750ms)
+  expect note(tab) == "G3" and text(tab, "[aria-current=true] small") == "G3"
+  expect tab.count(css(".crack-label")) == 0
+  wait(400ms)
+  expect not is_blowing(tab) and tab.is_visible("Play") and text(tab, "[aria-current=true]") == ""
+}
+
+test "the speed can be changed in the middle of a phrase" {
+  tab = playing("C3 - F3")
+  tab.type("Speed", "25")
+  wait(2s)
+  expect is_blowing(tab) and note(tab) == "C3"
+  wait(1200ms)
+  expect note(tab) == "F3"
+}
+
+test "stopping, editing the phrase or leaving the tab ends a performance" {
+  tab = playing("C3 - - - - - - -")
+  match each(0..4) {
+    0 => tab.click("Stop")
+    1 => tab.type("Phrase", "")
+    2 => tab.click("Taps")
+    else => {
+      tab.hide()
+      tab.show()
+    }
+  }
+
+  wait(100ms)
+  expect not is_blowing(tab) and tab.is_visible("Play")
+}
+
+test "a passing pointer leaves a performance alone, and a press takes the horn back" {
+  tab = playing("C3 - - - - - - -")
+  point_at_dot(tab, 6, 1)
+  expect note(tab) == "C3"
+  tab.pointer_down()
+  wait(100ms)
+  expect is_blowing(tab) and note(tab) == "F4" and tab.is_visible("Play")
+  expect tab.count(css(".crack-label")) == 0
+}
+
+test "a note in the score can be heard by itself, even during a performance" {
+  tab = playing("C3 - - F3")
+  tab.click("F3 in position 6, on harmonic 4")
+  wait(200ms)
+  expect is_blowing(tab) and note(tab) == "F3" and tab.count(css(".crack-label")) == 0
+  wait(600ms)
+  expect not is_blowing(tab)
+}
+
+test "pressing a mark tries that move, which cracks only if the mark says so" {
+  tab = playing("G2 Bb2 B2")
+  tab.click("G2 to B♭2 smears along harmonic 2")
+  expect not becomes_true(2s, () => tab.count(css(".crack-label")) == 1)
+  expect note(tab) == "B♭2"
+  tab.click("B♭2 to B2 always cracks, since no harmonic reaches both")
+  expect becomes_true(2s, () => tab.count(css(".crack-label")) == 1)
+}
