@@ -3,24 +3,16 @@ import ./sound/speaker { BrowserSpeaker, Speaker }
 import ./state/player
 import ./views/chart { Chart }
 import ./views/instrument { Instrument }
+import ./views/keys
 import ./views/phrase_panel { PhrasePanel }
 import ./views/readout { Readout }
 
 with Speaker = BrowserSpeaker {}
 
-// Space belongs to the phrase's field and buttons while one of them has the focus.
-fn press_key(event: KeyEvent) {
-  if event.key != " " { return }
-  event.prevent_default()
-  if not event.repeat { player.start_breath(:key) }
-}
-
+// A field or a button keeps its own keys while it has the focus.
 view Page() {
-  <main
-    on.keydown={if event.target_is_self { press_key(event) }}
-    on.keyup={if event.key == " " { player.end_breath(:key) }}
-  >
-    <section class="stage" aria-label="The trombone" on.keydown={press_key(event)}>
+  <main on.keydown={if event.target_is_self { keys.play(event) }} on.keyup={keys.release(event)}>
+    <section class="stage" aria-label="The trombone" on.keydown={keys.breathe(event)}>
       <header>
         <h1>"Lips " <i>"and"</i> " Slide"</h1>
         <p>"Hold " <kbd>"Space"</kbd> " or press the chart to blow, then move."</p>

@@ -104,3 +104,26 @@ test "following a rung leaves a clean trail, and sliding straight across leaves 
   tab.press("space")
   expect tab.count(css(".wake")) == 0
 }
+
+test "the arrow keys smear along a rung, and step between rungs" {
+  tab = open_tab("/")
+  if each(false, true) { tab.focus(css("#chart")) }
+  tab.key_down("space")
+  for _ in 0..3 { tab.press("right") }
+  wait(500ms)
+  expect note(tab) == "G3" and tab.count(css(".crack-label")) == 0
+  tab.press("down")
+  tab.press("left")
+  wait(500ms)
+  expect note(tab) == "E♭3" and tab.count(css(".crack-label")) == 1
+  for _ in 0..9 { tab.press("up") }
+  expect note(tab) == "C5"
+}
+
+test "the breath's slider keeps its arrow keys, and Space still blows" {
+  tab = open_tab("/")
+  tab.press_in("Breath", "right")
+  tab.key_down("space")
+  wait(500ms)
+  expect is_blowing(tab) and note(tab) == "B♭3" and tab.value("Breath") == "71"
+}

@@ -64,3 +64,18 @@ pub fn of_harmonic(harmonic: Harmonic) -> List<Spot> {
 
   found
 }
+
+pub type Way = inward | outward
+
+// A slide that's within this many millimeters of a spot counts as being there already.
+const near_enough = 35
+
+// The slide for the next note along a rung, or for the rung's end if there's none.
+pub fn next_stop(harmonic: Harmonic, from: Slide, way: Way) -> Slide {
+  stops = of_harmonic(harmonic).map(spot => spot.slide())
+  end = Spot { harmonic, position: last_position }.slide()
+  match way {
+    :inward => stops.last_where(stop => stop < from - near_enough) else 0
+    :outward => stops.first_where(stop => stop > from + near_enough) else max(end, from)
+  }
+}

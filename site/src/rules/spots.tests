@@ -34,3 +34,9 @@ test "every spot is in tune, but for the Ds that would need the slide to close f
     }
   }
 }
+
+test "a step goes to the next note, even from a little to one side of this one" {
+  expect next_stop(4, 85, :outward) == 180 and next_stop(4, 92, :inward) == 0
+  expect next_stop(4, 134, :outward) == 180 and next_stop(4, 134, :inward) == 88
+  expect next_stop(4, 610, :outward) == 610 and next_stop(4, 0, :inward) == 0
+}

@@ -1,12 +1,17 @@
 // The one horn on the page, and whoever is playing it.
 import ../rules/horn { Hand, Horn }
 import ../rules/performance { Performance }
+import ../rules/spots
 import ../rules/trail { Trail }
+import ../rules/tube { Slide }
 import ../sound/speaker { Speaker }
 import ../sound/synth { Tone }
 
 // A hidden tab gets no frames, so the gap between two can be far longer than this.
 const longest_frame = 100
+
+// How fast an arrow key moves the slide, in millimeters a millisecond.
+const arm_speed = 1
 
 // Several things can supply breath at once, and it lasts until all of them have let go.
 pub type Breath = key | pointer(Int)
@@ -14,6 +19,9 @@ pub type Breath = key | pointer(Int)
 pub var trombone = Horn(Hand.on(4, 0))
 pub var wake = Trail()
 var breaths: List<Breath> = []
+
+// Where an arrow key has sent the slide, until it gets there.
+var heading: Slide? = none
 
 // The page has the horn for as long as there's a performance.
 var show: Performance? = none
@@ -46,7 +54,28 @@ pub fn set_speed(percent: Int) { @speed = percent }
 
 // A pointer that's only passing over the chart doesn't disturb a performance.
 pub fn point_at(hand: Hand) {
-  if not @is_performing { move_to(hand) }
+  if @is_performing { return }
+  @heading = none
+  move_to(hand)
+}
+
+pub fn step_lips(rungs: Int) {
+  stop_performing()
+  move_to(Hand.on((@trombone.harmonic + rungs).clamp(1, tube.top_harmonic), @trombone.hand.slide))
+}
+
+pub fn step_slide(way: spots.Way) {
+  stop_performing()
+  @heading = spots.next_stop(@trombone.harmonic, @heading else @trombone.hand.slide, way)
+}
+
+// The lips follow the rung, so the arrow keys always make a clean smear.
+fn continue_glide(milliseconds: Size) {
+  goal = @heading else return
+  most = milliseconds * arm_speed
+  slide = goal.clamp(@trombone.hand.slide - most, @trombone.hand.slide + most)
+  move_to(Hand.on(@trombone.harmonic, slide))
+  if slide == goal { @heading = none }
 }
 
 fn move_to(hand: Hand) {
@@ -72,6 +101,7 @@ pub fn end_breath(breath: Breath) {
 }
 
 pub fn fall_silent() {
+  @heading = none
   @show = none
   @current_entry = none
   @breaths.clear()
@@ -101,13 +131,16 @@ fn continue_performance(milliseconds: Size) {
 
 fn pass(milliseconds: Size) {
   continue_performance(milliseconds)
+  continue_glide(milliseconds)
   @trombone.wait(milliseconds)
   @wake.wait(milliseconds)
   @wake.follow(@trombone)
 }
 
+live is_moving = @is_performing or @trombone.is_blowing or @heading is not none
+
 task keep_time {
-  run while @is_performing or @trombone.is_blowing or not @wake.strokes.is_empty()
+  run while @is_moving or not @wake.strokes.is_empty()
 
   var before = await frame_time()
   loop {

@@ -8,6 +8,7 @@ import ../rules/trail { Stroke }
 import ../rules/tube { Harmonic }
 import ../state/player
 import ./colors { hue }
+import ./keys
 
 fn follow(event: PointerEvent) {
   at = Point { x: 100.0 * event.x / event.width, y: 100.0 * event.y / event.height }
@@ -29,8 +30,9 @@ pub view Chart() {
     id="chart"
     role="application"
     tabindex="0"
-    aria-label="Trombone chart"
+    aria-label="Trombone. Space blows, left and right move the slide, and up and down change the harmonic."
     class.blowing={player.trombone.is_blowing}
+    on.keydown={keys.steer(event)}
     on.pointerenter={take_keys()}
     on.pointerdown={press(event)}
     on.pointermove={follow(event)}

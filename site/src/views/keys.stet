@@ -1,0 +1,32 @@
+// Playing the horn from the keyboard.
+import ../state/player
+
+pub fn play(event: KeyEvent) {
+  breathe(event)
+  steer(event)
+}
+
+pub fn breathe(event: KeyEvent) {
+  if event.key != " " or is_shortcut(event) { return }
+  event.prevent_default()
+  if not event.repeat { player.start_breath(:key) }
+}
+
+pub fn release(event: KeyEvent) {
+  if event.key == " " { player.end_breath(:key) }
+}
+
+pub fn steer(event: KeyEvent) {
+  if is_shortcut(event) { return }
+  match event.key {
+    "ArrowLeft" => player.step_slide(:inward)
+    "ArrowRight" => player.step_slide(:outward)
+    "ArrowUp" => player.step_lips(1)
+    "ArrowDown" => player.step_lips(-1)
+    else => return
+  }
+
+  event.prevent_default()
+}
+
+fn is_shortcut(event: KeyEvent) -> Bool { event.ctrl or event.alt or event.meta }
