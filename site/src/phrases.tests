@@ -1,5 +1,5 @@
 import test_tabs { BrowserTab, css, open_tab }
-import ./helpers { QuietSpeaker, is_blowing, point_at_dot, text }
+import ./helpers { QuietSpeaker, dot, is_blowing, middle, point_at_dot, text }
 import ./sound/speaker { Speaker }
 import ./state/sheet { Example }
 
@@ -82,4 +82,17 @@ test "Space types in the field and presses a button, until the pointer is back o
   point_at_dot(tab, 3, 1)
   tab.key_down("space")
   expect is_blowing(tab) and tab.value("Phrase") == "F3 "
+}
+
+fn is_midway(at: (F64, F64), a: (F64, F64), b: (F64, F64)) -> Bool {
+  helpers.is_near(at, ((a.0 + b.0) / 2.0, (a.1 + b.1) / 2.0))
+}
+
+test "the chart lights the phrase's spots, and joins them" {
+  tab = open_tab("/")
+  tab.type("Phrase", "C3 F3 G3")
+  expect text(tab, ".planned") == "C3 | G3 | F3"
+  expect tab.count(css(".planned[data-spot='4/6']")) == 1
+  expect is_midway(middle(tab, ".route-hop"), dot(tab, 3, 6), dot(tab, 4, 6))
+  expect is_midway(middle(tab, ".route-smear"), dot(tab, 4, 6), dot(tab, 4, 4))
 }

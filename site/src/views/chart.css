@@ -28,6 +28,11 @@ polyline, polygon { vector-effect: non-scaling-stroke; }
 .spot circle { fill: oklch(0.25 0.04 var(--hue)); stroke: oklch(0.68 0.11 var(--hue)); }
 .spot text { fill: oklch(0.94 0.04 var(--hue)); font-size: 11px; letter-spacing: -0.03em; }
 
+.planned circle { fill: oklch(0.82 0.13 var(--hue)); stroke: none; }
+.planned text { fill: var(--night); font-weight: 700; }
+.route-smear { fill: none; stroke: oklch(0.72 0.13 var(--hue)); stroke-width: 5; }
+.route-hop { fill: none; stroke: var(--quiet); stroke-width: 1.2; stroke-opacity: 0.55; }
+
 .ladder { overflow: visible; }
 .ladder line { stroke: var(--brass-dim); stroke-width: 2; stroke-linecap: round; }
 .ladder .step { stroke: oklch(0.8 0.13 var(--hue)); stroke-width: 4; }
@@ -43,7 +48,7 @@ polyline, polygon { vector-effect: non-scaling-stroke; }
 }
 
 .wake, .crack-label { animation: fade ease-in forwards; }
-.wake { stroke: oklch(0.86 0.15 var(--hue)); stroke-width: 7; stroke-linecap: round; }
+.wake { stroke: oklch(0.95 0.07 var(--hue)); stroke-width: 8; stroke-linecap: round; }
 .wake.crack { stroke: var(--crack); stroke-width: 4; stroke-dasharray: 1 7; }
 
 .crack-label {

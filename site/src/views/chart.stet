@@ -3,10 +3,12 @@ import browser
 import ../rules/horn { Horn }
 import ../rules/layout { Point }
 import ../rules/notes
+import ../rules/score { Entry }
 import ../rules/spots
 import ../rules/trail { Stroke }
 import ../rules/tube { Harmonic }
 import ../state/player
+import ../state/sheet
 import ./colors { hue }
 import ./keys
 
@@ -44,11 +46,14 @@ pub view Chart() {
       // Curves stretch with the chart. Everything else is placed by percent, and keeps its shape.
       <svg viewBox="0 0 100 100" preserveAspectRatio="none">
         <Rungs current={player.trombone.harmonic}/>
+        <Route entries={sheet.planned.entries}/>
       </svg>
       <Ladder trombone={player.trombone}/>
       <Wake strokes={player.wake.strokes}/>
       <Cursor trombone={player.trombone}/>
-      for harmonic in 1..=tube.top_harmonic { <NotesOfRung harmonic={harmonic}/> }
+      for harmonic in 1..=tube.top_harmonic {
+        <NotesOfRung harmonic={harmonic} entries={sheet.planned.entries}/>
+      }
       <CrackLabel strokes={player.wake.strokes}/>
     </svg>
   </div>
@@ -85,12 +90,33 @@ view Rungs(current: Harmonic) {
   }
 }
 
-view NotesOfRung(harmonic: Harmonic) {
+// The phrase's moves. A smear runs along its rung, and any other move hops straight across.
+view Route(entries: [Entry]) {
+  for i, entry in entries key i {
+    from = entry.spot
+    to = entries.get(i + 1)?.spot else continue
+    if entry.join == :smear {
+      along = layout.curve(from.harmonic * horn.rung_gap, from: from.slide(), to: to.slide())
+      <polyline class="route-smear" style.--hue={hue(from.harmonic)} points={layout.listed(along)}/>
+    } else {
+      <polyline
+        class="route-hop"
+        points={layout.listed([layout.of_spot(from), layout.of_spot(to)])}
+      />
+    }
+  }
+}
+
+view NotesOfRung(harmonic: Harmonic, entries: [Entry]) {
   <g class="notes" style.--hue={hue(harmonic)}>
     <text class="harmonic" x="2.8%" y="{layout.y(tube.rung(harmonic, 0))}%">"{harmonic}"</text>
     for spot in spots.of_harmonic(harmonic) key spot.position {
       at = layout.of_spot(spot)
-      <g class="spot" data-spot="{harmonic}/{spot.position}">
+      <g
+        class="spot"
+        class.planned={entries.any(entry => entry.spot == spot)}
+        data-spot="{harmonic}/{spot.position}"
+      >
         <circle cx="{at.x}%" cy="{at.y}%" r="13"/>
         <text x="{at.x}%" y="{at.y}%">{notes.name(spot.note())}</text>
       </g>
