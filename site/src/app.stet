@@ -2,6 +2,7 @@ import widgets/tooltips
 import ./sound/speaker { BrowserSpeaker, Speaker }
 import ./state/player
 import ./views/chart { Chart }
+import ./views/coach { Coach }
 import ./views/instrument { Instrument }
 import ./views/keys
 import ./views/phrase_panel { PhrasePanel }
@@ -37,6 +38,7 @@ view Page() {
         </div>
         <p class="axis slide">"← in" <b>"Slide position"</b> "out →"</p>
       </div>
+      <Coach progress={player.progress}/>
     </section>
     <PhrasePanel/>
     <tooltips.Tooltips/>

@@ -1,4 +1,5 @@
 // The one horn on the page, and whoever is playing it.
+import ../rules/discoveries { Progress }
 import ../rules/horn { Hand, Horn }
 import ../rules/performance { Performance }
 import ../rules/spots
@@ -18,6 +19,7 @@ pub type Breath = key | pointer(Int)
 
 pub var trombone = Horn(Hand.on(4, 0))
 pub var wake = Trail()
+pub var progress = Progress()
 var breaths: List<Breath> = []
 
 // Where an arrow key has sent the slide, until it gets there.
@@ -85,7 +87,7 @@ fn move_to(hand: Hand) {
 
 fn set_blowing(is_blowing: Bool) {
   if is_blowing { @trombone.blow() } else { @trombone.rest() }
-  @wake.follow(@trombone)
+  observe(0)
 }
 
 pub fn start_breath(breath: Breath) {
@@ -134,7 +136,13 @@ fn pass(milliseconds: Size) {
   continue_glide(milliseconds)
   @trombone.wait(milliseconds)
   @wake.wait(milliseconds)
+  observe(milliseconds)
+}
+
+// What the page plays leaves a trail too, but it isn't the person's discovery.
+fn observe(milliseconds: Size) {
   @wake.follow(@trombone)
+  if not @is_performing { @progress.watch(@trombone, milliseconds) }
 }
 
 live is_moving = @is_performing or @trombone.is_blowing or @heading is not none
