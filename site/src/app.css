@@ -23,6 +23,8 @@ header {
 h1 { margin: 0; color: var(--brass); font-size: 1.9rem; line-height: 1.2; }
 h1 i { color: var(--quiet); font-weight: 400; }
 header p { margin: 0; }
+.with-touch { display: none; }
+kbd { border-color: var(--brass); color: var(--brass); font-size: 0.9em; }
 figure { margin: 0 0 0 var(--gutter); }
 
 .board {
@@ -71,3 +73,21 @@ figure { margin: 0 0 0 var(--gutter); }
 /* Sound usually starts by itself within a moment, and then this is never seen. */
 .late { animation: appear 0.2s 0.7s backwards; }
 @keyframes appear { from { opacity: 0; } }
+
+@media (hover: none) {
+  .with-keys { display: none; }
+  .with-touch { display: block; }
+}
+
+/* On a narrow screen the phrase goes below the stage, and its heading shows that it's there. */
+@media (width < 1060px) {
+  main { display: block; }
+  .stage { position: static; height: calc(100svh - 3.5rem); max-height: 60rem; }
+}
+
+@media (width < 640px) {
+  .stage { --gutter: 1.1rem; padding: 0.6rem 0.5rem 0.6rem 0.1rem; }
+  h1 { font-size: 1.55rem; }
+  header { column-gap: 0.5rem; }
+  header p { order: 1; width: 100%; font-size: 0.82rem; }
+}

@@ -16,7 +16,10 @@ view Page() {
     <section class="stage" aria-label="The trombone" on.keydown={keys.breathe(event)}>
       <header>
         <h1>"Lips " <i>"and"</i> " Slide"</h1>
-        <p>"Hold " <kbd>"Space"</kbd> " or press the chart to blow, then move."</p>
+        <p class="with-keys">
+          "Hold " <kbd>"Space"</kbd> " or press the chart to blow, then move."
+        </p>
+        <p class="with-touch">"Touch the chart to blow, then slide your finger."</p>
         <label class="force">
           "Breath"
           <input

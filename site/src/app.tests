@@ -127,3 +127,11 @@ test "the breath's slider keeps its arrow keys, and Space still blows" {
   wait(500ms)
   expect is_blowing(tab) and note(tab) == "B♭3" and tab.value("Breath") == "71"
 }
+
+test "the page fits a phone, and the readout covers none of the top rung" {
+  tab = open_tab("/")
+  tab.resize(each(340, 390, 800), 740)
+  expect not tab.overflows_horizontally(css("html"))
+  readout = tab.bounding_box(css(".readout"))
+  expect not tab.bounding_boxes(css("[data-spot^='10/']")).any(box => box.overlaps(readout))
+}

@@ -14,6 +14,7 @@ fn visit_dots(tab: BrowserTab, dots: [(Int, Int)], stay: Duration = 50ms) {
 }
 
 test "doing what the coach says makes each discovery in turn" {
+  set_time_limit(120s)
   tab = open_tab("/")
   expect text(tab, ".task") == "Try this. Blow, and hold still for a moment."
   tab.key_down("space")

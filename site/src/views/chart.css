@@ -67,3 +67,7 @@ polyline, polygon { vector-effect: non-scaling-stroke; }
   .harmonic { font-size: 10px; }
   .ring { r: 14px; }
 }
+
+@container (width < 560px) {
+  .ladder line { scale: 0.65 1; }
+}

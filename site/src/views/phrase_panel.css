@@ -38,3 +38,7 @@ textarea {
 dt { color: var(--quiet); font-size: 0.75rem; font-weight: 400; }
 dd { margin: 0; font: 700 1.5rem / 1.1 var(--font-heading); }
 .best { color: var(--brass); }
+
+@media (width < 640px) {
+  .panel { padding-inline: 0.75rem; border-left: 0; }
+}
