@@ -1,4 +1,4 @@
-import test_tabs { BrowserTab, css, open_tab }
+import test_tabs { BrowserTab, css, open_tab, wait }
 import ./helpers { QuietSpeaker, dot, is_blowing, middle, point_at_dot, text }
 import ./sound/speaker { Speaker }
 import ./state/sheet { Example }
@@ -95,4 +95,14 @@ test "the chart lights the phrase's spots, and joins them" {
   expect tab.count(css(".planned[data-spot='4/6']")) == 1
   expect is_midway(middle(tab, ".route-hop"), dot(tab, 3, 6), dot(tab, 4, 6))
   expect is_midway(middle(tab, ".route-smear"), dot(tab, 4, 6), dot(tab, 4, 4))
+}
+
+test "the address keeps the phrase, for a reload or for a friend" {
+  tab = open_tab("/")
+  tab.type("Phrase", "F#3 - B♭3 & .")
+  wait(1s)
+  friend = open_tab(tab.address(), browser: "friend")
+  expect friend.value("Phrase") == "F#3 - B♭3 & ."
+  tab.reload()
+  expect text(tab, ".score .note small") == "F♯3 | B♭3"
 }

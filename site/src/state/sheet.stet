@@ -1,4 +1,5 @@
 // The phrase that's been typed, and the score that follows from it.
+import router
 import ../rules/phrase
 import ../rules/score
 import ./player
@@ -11,11 +12,21 @@ pub table Example | title: Str     | text: Str {
   taps            | "Taps"         | "F3 F3 Bb3 - - . F3 Bb3 D4 - - . Bb3 D4 F4 - - D4 Bb3 F3 - -"
 }
 
-pub var text: Text = Example.blues.text
+pub var text: Text = router.query("phrase") else Example.blues.text
 pub live typed = phrase.read(@text)
 pub live planned = score.plan(@typed.notes) else panic("a phrase only keeps playable notes")
 
 pub fn write(new_text: Str) {
   player.stop_performing()
   @text = new_text
+  save_in_address()
+}
+
+// The phrase survives a reload, and can be sent as a link. This waits for a pause in the typing,
+// since a browser limits how often the address may change.
+action save_in_address() {
+  restart if running
+
+  await sleep(400ms)
+  router.replace("?phrase={@text}")
 }
