@@ -135,3 +135,24 @@ test "the page fits a phone, and the readout covers none of the top rung" {
   readout = tab.bounding_box(css(".readout"))
   expect not tab.bounding_boxes(css("[data-spot^='10/']")).any(box => box.overlaps(readout))
 }
+
+test "of two fingers the later one plays, and the breath lasts until both have lifted" {
+  tab = open_tab("/")
+  (low, high) = (dot(tab, 2, 4), dot(tab, 6, 1))
+  tab.finger_down(css("#chart"), low.0, low.1)
+  tab.finger_down(css("#chart"), high.0, high.1, finger: 2)
+  tab.finger_move(css("#chart"), low.0 + 20.0, low.1)
+  expect note(tab) == "F4"
+  tab.finger_up(finger: 2)
+  tab.finger_move(css("#chart"), low.0, low.1)
+  expect is_blowing(tab) and note(tab) == "G2"
+  tab.finger_up()
+  expect not is_blowing(tab)
+}
+
+test "random use doesn't break the page" {
+  set_time_limit(120s)
+  tab = open_tab("/")
+  tab.set_frame_rate(10)
+  tab.run_random_steps(40)
+}

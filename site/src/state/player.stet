@@ -54,11 +54,20 @@ pub fn set_force(percent: Int) { @force = percent }
 
 pub fn set_speed(percent: Int) { @speed = percent }
 
-// A pointer that's only passing over the chart doesn't disturb a performance.
-pub fn point_at(hand: Hand) {
-  if @is_performing { return }
+// A pointer that's only passing over the chart doesn't disturb a performance. Of several fingers,
+// only the latest is followed, or the note would flutter between them.
+pub fn point_at(hand: Hand, pointer: Int) {
+  leader = @breaths.last_where(breath => breath is :pointer(_)) else Breath.pointer(pointer)
+  if @is_performing or leader != :pointer(pointer) { return }
   @heading = none
   move_to(hand)
+}
+
+pub fn press_at(hand: Hand, pointer: Int) {
+  stop_performing()
+  @heading = none
+  move_to(hand)
+  start_breath(:pointer(pointer))
 }
 
 pub fn step_lips(rungs: Int) {

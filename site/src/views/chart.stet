@@ -1,6 +1,6 @@
 // The chart of curved ladders, which is also the surface that the horn is played on.
 import browser
-import ../rules/horn { Horn }
+import ../rules/horn { Hand, Horn }
 import ../rules/layout { Point }
 import ../rules/notes
 import ../rules/score { Entry }
@@ -12,16 +12,8 @@ import ../state/sheet
 import ./colors { hue }
 import ./keys
 
-fn follow(event: PointerEvent) {
-  at = Point { x: 100.0 * event.x / event.width, y: 100.0 * event.y / event.height }
-  player.point_at(layout.hand_at(at))
-}
-
-fn press(event: PointerEvent) {
-  if event.button != 0 { return }
-  player.stop_performing()
-  follow(event)
-  player.start_breath(:pointer(event.id))
+fn hand_of(event: PointerEvent) -> Hand {
+  layout.hand_at(Point { x: 100.0 * event.x / event.width, y: 100.0 * event.y / event.height })
 }
 
 // Someone who comes back from typing a phrase expects Space to blow, and not to type.
@@ -36,10 +28,12 @@ pub view Chart() {
     class.blowing={player.trombone.is_blowing}
     on.keydown={keys.steer(event)}
     on.pointerenter={take_keys()}
-    on.pointerdown={press(event)}
-    on.pointermove={follow(event)}
+    on.pointerdown={if event.button == 0 { player.press_at(hand_of(event), event.id) }}
+    on.pointermove={player.point_at(hand_of(event), event.id)}
     on.pointerup={player.end_breath(:pointer(event.id))}
     on.pointercancel={player.end_breath(:pointer(event.id))}
+    // A menu would swallow the release, and leave the note stuck on.
+    on.contextmenu={if player.trombone.is_blowing { event.prevent_default() }}
   >
     <svg aria-hidden="true">
       <Positions/>

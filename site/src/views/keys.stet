@@ -12,8 +12,9 @@ pub fn breathe(event: KeyEvent) {
   if not event.repeat { player.start_breath(:key) }
 }
 
+// A Mac doesn't report a key that's let go while Command is down.
 pub fn release(event: KeyEvent) {
-  if event.key == " " { player.end_breath(:key) }
+  if event.key is " " | "Meta" { player.end_breath(:key) }
 }
 
 pub fn steer(event: KeyEvent) {
