@@ -92,17 +92,17 @@ test "following a rung leaves a clean trail, and sliding straight across leaves 
   point_at_dot(tab, 4, 5)
   tab.key_down("space")
   for position in reverse 1..5 { point_at_dot(tab, 4, position) }
-  expect tab.count(css(".wake")) > 0 and not tab.is_visible(css(".crack-label"))
+  expect tab.count(css(".trail")) > 0 and not tab.is_visible(css(".crack-label"))
 
   point_at_dot(tab, 5, 5)
   expect note(tab) == "B♭3" and tab.is_visible(css(".crack-label"))
-  expect tab.count(css(".wake.crack")) == 1
+  expect tab.count(css(".trail.crack")) == 1
 
   tab.key_up("space")
   wait(2s)
   point_at_dot(tab, 2, 2)
   tab.press("space")
-  expect tab.count(css(".wake")) == 0
+  expect tab.count(css(".trail")) == 0
 }
 
 test "the arrow keys smear along a rung, and step between rungs" {

@@ -3,7 +3,8 @@ import ./horn { Horn }
 import ./layout { Point }
 import ./tube { Harmonic }
 
-pub const lifetime = 1800
+// In milliseconds.
+const lifetime = 1800
 
 pub data Stroke {
   key id: Int,
@@ -13,6 +14,9 @@ pub data Stroke {
   is_crack: Bool,
   age: Int = 0,
 }
+
+// This runs down from 1 to 0 over a stroke's life.
+pub fn Stroke.freshness(self) -> F64 { (1.0 - F64(@age) / F64(lifetime)).round_to(2) }
 
 pub type Trail { pub readonly strokes: List<Stroke> = [], pen: Point? = none, next_id: Int = 0 }
 

@@ -18,7 +18,7 @@ const arm_speed = 1
 pub type Breath = key | pointer(Int)
 
 pub var trombone = Horn(Hand.on(4, 0))
-pub var wake = Trail()
+pub var recent = Trail()
 pub var progress = Progress()
 var breaths: List<Breath> = []
 
@@ -91,7 +91,7 @@ fn continue_glide(milliseconds: Size) {
 
 fn move_to(hand: Hand) {
   is_crack = @trombone.move_to(hand)
-  @wake.follow(@trombone, is_crack: is_crack)
+  @recent.follow(@trombone, is_crack: is_crack)
 }
 
 fn set_blowing(is_blowing: Bool) {
@@ -144,20 +144,20 @@ fn pass(milliseconds: Size) {
   continue_performance(milliseconds)
   continue_glide(milliseconds)
   @trombone.wait(milliseconds)
-  @wake.wait(milliseconds)
+  @recent.wait(milliseconds)
   observe(milliseconds)
 }
 
 // What the page plays leaves a trail too, but it isn't the person's discovery.
 fn observe(milliseconds: Size) {
-  @wake.follow(@trombone)
+  @recent.follow(@trombone)
   if not @is_performing { @progress.watch(@trombone, milliseconds) }
 }
 
 live is_moving = @is_performing or @trombone.is_blowing or @heading is not none
 
 task keep_time {
-  run while @is_moving or not @wake.strokes.is_empty()
+  run while @is_moving or not @recent.strokes.is_empty()
 
   var before = await frame_time()
   loop {

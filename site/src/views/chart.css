@@ -47,20 +47,6 @@ polyline, polygon { vector-effect: non-scaling-stroke; }
   filter: drop-shadow(0 0 9px oklch(0.85 0.18 var(--hue)));
 }
 
-.wake, .crack-label { animation: fade ease-in forwards; }
-.wake { stroke: oklch(0.95 0.07 var(--hue)); stroke-width: 8; stroke-linecap: round; }
-.wake.crack { stroke: var(--crack); stroke-width: 4; stroke-dasharray: 1 7; }
-
-.crack-label {
-  fill: var(--crack);
-  stroke: var(--night);
-  stroke-width: 5;
-  paint-order: stroke;
-  font: italic 700 21px var(--font-heading);
-}
-
-@keyframes fade { to { opacity: 0; stroke-width: 1; } }
-
 @container (height < 440px) or (width < 420px) {
   .spot circle { r: 10.5px; }
   .spot text { font-size: 9px; }

@@ -5,12 +5,12 @@ import ../rules/layout { Point }
 import ../rules/notes
 import ../rules/score { Entry }
 import ../rules/spots
-import ../rules/trail { Stroke }
 import ../rules/tube { Harmonic }
 import ../state/player
 import ../state/sheet
 import ./colors { hue }
 import ./keys
+import ./trail_marks { CrackLabel, TrailLines }
 
 fn hand_of(event: PointerEvent) -> Hand {
   layout.hand_at(Point { x: 100.0 * event.x / event.width, y: 100.0 * event.y / event.height })
@@ -43,12 +43,12 @@ pub view Chart() {
         <Route entries={sheet.planned.entries}/>
       </svg>
       <Ladder trombone={player.trombone}/>
-      <Wake strokes={player.wake.strokes}/>
+      <TrailLines strokes={player.recent.strokes}/>
       <Cursor trombone={player.trombone}/>
       for harmonic in 1..=tube.top_harmonic {
         <NotesOfRung harmonic={harmonic} entries={sheet.planned.entries}/>
       }
-      <CrackLabel strokes={player.wake.strokes}/>
+      <CrackLabel strokes={player.recent.strokes}/>
     </svg>
   </div>
 }
@@ -142,35 +142,4 @@ view Cursor(trombone: Horn) {
     <circle class="ring" cx="{note.x}%" cy="{note.y}%" r="17"/>
     <circle class="lips" cx="{lips.x}%" cy="{lips.y}%" r="4"/>
   </g>
-}
-
-view Wake(strokes: [Stroke]) {
-  for stroke in strokes {
-    <line
-      class="wake"
-      class.crack={stroke.is_crack}
-      style.--hue={hue(stroke.harmonic)}
-      style.animation-duration="{trail.lifetime}ms"
-      x1="{stroke.from.x}%"
-      y1="{stroke.from.y}%"
-      x2="{stroke.to.x}%"
-      y2="{stroke.to.y}%"
-    />
-  }
-}
-
-// Only the latest crack is labeled, since a quick rip makes several.
-view CrackLabel(strokes: [Stroke]) {
-  crack = strokes.last_where(stroke => stroke.is_crack) else return
-
-  <text
-    class="crack-label"
-    key={crack.id}
-    style.animation-duration="{trail.lifetime}ms"
-    x="{crack.to.x}%"
-    y="{(crack.from.y + crack.to.y) / 2.0}%"
-    dx={if crack.to.x > 50.0 { -54 } else { 54 }}
-  >
-    "crack!"
-  </text>
 }

@@ -54,7 +54,7 @@ view SmearLine(from: Entry, to: Written) {
     style.--hue={hue(from.spot.harmonic)}
     x1={head_x + 12.0}
     y1={y(height(from.written))}
-    x2="103%"
+    x2="100%"
     y2={y(height(to))}
   />
 }
