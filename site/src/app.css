@@ -25,7 +25,6 @@ h1 i { color: var(--quiet); font-weight: 400; }
 header p { margin: 0; }
 .with-touch { display: none; }
 kbd { border-color: var(--brass); color: var(--brass); font-size: 0.9em; }
-figure { margin: 0 0 0 var(--gutter); }
 
 .board {
   flex: 1;

@@ -31,7 +31,7 @@ view Page() {
           />
         </label>
       </header>
-      <figure><Instrument trombone={player.trombone}/></figure>
+      <Instrument trombone={player.trombone}/>
       <div class="board">
         <p class="axis lips">"← looser" <b>"Lips"</b> "tighter →"</p>
         <div class="surface">

@@ -1,7 +1,7 @@
 #chart {
   position: absolute;
   inset: 0;
-  container-type: size;
+  contain: strict;
   border-radius: inherit;
   cursor: crosshair;
   touch-action: none;
@@ -47,13 +47,14 @@ polyline, polygon { vector-effect: non-scaling-stroke; }
   filter: drop-shadow(0 0 9px oklch(0.85 0.18 var(--hue)));
 }
 
-@container (height < 440px) or (width < 420px) {
+/* A container query would restyle the whole chart at every frame. */
+@media (height < 740px) or (width < 480px) {
   .spot circle { r: 10.5px; }
   .spot text { font-size: 9px; }
   .harmonic { font-size: 10px; }
   .ring { r: 14px; }
 }
 
-@container (width < 560px) {
+@media (width < 640px) {
   .ladder line { scale: 0.65 1; }
 }

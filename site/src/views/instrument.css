@@ -1,3 +1,4 @@
+figure { position: relative; margin: 0 0 0 var(--gutter); }
 .instrument { display: block; width: 100%; max-height: 18dvh; overflow: visible; }
 
 .tubing, .glint, .inner-slide, .brace, .wave, .ripple, .feature { fill: none; }
@@ -15,8 +16,23 @@
 
 .tick { stroke: var(--quiet); }
 .number { fill: var(--quiet); font-size: 13px; text-anchor: middle; }
-.caption { fill: var(--quiet); font-size: 17px; font-variant-numeric: tabular-nums; text-anchor: end; }
-.caption tspan { fill: oklch(0.84 0.13 var(--hue)); font-weight: 700; }
+
+/* It's contained for the same reason as the readout is. */
+.caption {
+  position: absolute;
+  contain: strict;
+  width: 22em;
+  height: 1.6em;
+  text-align: right;
+  top: 15%;
+  right: 0;
+  margin: 0;
+  color: var(--quiet);
+  font-size: clamp(0.6rem, 2.2vw, 0.95rem);
+  font-variant-numeric: tabular-nums;
+}
+
+.caption b { color: oklch(0.84 0.13 var(--hue)); }
 
 .wave {
   stroke: oklch(0.95 0.07 var(--hue));
@@ -42,6 +58,5 @@
 }
 
 @media (width < 640px) {
-  .caption { font-size: 25px; }
   .number { font-size: 20px; translate: 0 6px; }
 }

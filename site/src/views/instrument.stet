@@ -11,13 +11,22 @@ const hand_x = 240.0
 fn shift(slide: Slide) -> F64 { F64(slide) / 2.0 }
 
 pub view Instrument(trombone: Horn) {
+  meters = (F64(tube.length(trombone.hand.slide)) / 1000.0).to_fixed(2)
+
+  <figure style.--hue={hue(trombone.harmonic)}>
+    <Drawing trombone={trombone}/>
+    <figcaption class="caption">
+      "{meters} m of tube holds "
+      <b>{trombone.harmonic.with_noun("half-wave", "half-waves")}</b>
+    </figcaption>
+  </figure>
+}
+
+view Drawing(trombone: Horn) {
   slide = trombone.hand.slide
-  meters = (F64(tube.length(slide)) / 1000.0).to_fixed(2)
 
   <svg
     class="instrument"
-    class.blowing={trombone.is_blowing}
-    style.--hue={hue(trombone.harmonic)}
     viewBox="0 0 900 156"
     role="img"
     aria-label="A trombone with its slide {slide / 10} cm out"
@@ -37,10 +46,6 @@ pub view Instrument(trombone: Horn) {
     </g>
     if trombone.is_blowing { <StandingWave trombone={trombone}/> }
     <Face trombone={trombone}/>
-    <text class="caption" x="896" y="44">
-      "{meters} m of tube holds "
-      <tspan>{trombone.harmonic.with_noun("half-wave", "half-waves")}</tspan>
-    </text>
   </svg>
 }
 

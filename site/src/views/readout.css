@@ -1,10 +1,14 @@
-/* It sits in the corner that the rungs curve away from. */
+/* It sits in the corner that the rungs curve away from. Its text changes at every frame, so it's
+   contained, or the browser would lay out the whole chart again each time. */
 .readout {
   position: absolute;
   top: 0.7rem;
   right: 1rem;
+  contain: strict;
+  width: 19rem;
+  height: 3.6rem;
   display: grid;
-  grid-template-columns: auto auto;
+  grid-template-columns: 1fr auto;
   column-gap: 0.6rem;
   color: var(--quiet);
   font-size: 0.85rem;
@@ -13,7 +17,7 @@
   pointer-events: none;
 }
 
-p { margin: 0; }
+p { margin: 0; white-space: nowrap; }
 .state { align-self: end; }
 .sum { grid-row: 2; }
 
@@ -26,6 +30,7 @@ p { margin: 0; }
 .blowing .name, .blowing b { color: oklch(0.86 0.14 var(--hue)); }
 
 @media (width < 640px) {
-  .readout { top: 0.3rem; right: 0.5rem; column-gap: 0; font-size: 0.65rem; line-height: 1.25; }
+  .readout { top: 0.3rem; right: 0.5rem; width: 11rem; height: 1.9rem; column-gap: 0; }
+  p { font-size: 0.65rem; line-height: 1.25; }
   .name { font-size: 1.7rem; }
 }
