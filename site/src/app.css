@@ -73,7 +73,7 @@ kbd { border-color: var(--brass); color: var(--brass); font-size: 0.9em; }
 .late { animation: appear 0.2s 0.7s backwards; }
 @keyframes appear { from { opacity: 0; } }
 
-@media (hover: none) {
+@media (pointer: coarse) {
   .with-keys { display: none; }
   .with-touch { display: block; }
 }

@@ -1,3 +1,4 @@
+import site
 import widgets/tooltips
 import ./sound/speaker { BrowserSpeaker, Speaker }
 import ./state/player
@@ -7,6 +8,8 @@ import ./views/instrument { Instrument }
 import ./views/keys
 import ./views/phrase_panel { PhrasePanel }
 import ./views/readout { Readout }
+
+const config = site.Config { base: "./" }
 
 with Speaker = BrowserSpeaker {}
 
@@ -33,7 +36,7 @@ view Page() {
       </header>
       <Instrument trombone={player.trombone}/>
       <div class="board">
-        <p class="axis lips">"← looser" <b>"Lips"</b> "tighter →"</p>
+        <p class="axis lips">"← looser" <b>"Lips and harmonic"</b> "tighter →"</p>
         <div class="surface">
           <Chart/>
           <SoundNotice/>

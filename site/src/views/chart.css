@@ -58,3 +58,10 @@ polyline, polygon { vector-effect: non-scaling-stroke; }
 @media (width < 640px) {
   .ladder line { scale: 0.65 1; }
 }
+
+@media (height > 940px) and (width > 1400px) {
+  .spot circle { r: 16px; }
+  .spot text { font-size: 13px; }
+  .ring { r: 20px; }
+  .ladder line { scale: 1.3 1; }
+}
