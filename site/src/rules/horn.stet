@@ -81,6 +81,9 @@ pub fn Horn.move_to(edit self, hand: Hand) -> Bool {
   claim result == (@is_blowing and @harmonic != old @harmonic)
   claim result == (@is_blowing and hand.strain(old @harmonic).abs() > grip)
 
+  // A hand that's held still doesn't put off the settling.
+  claim if hand == old @hand { @settles_in <= old @settles_in }
+
   if not @is_blowing {
     self = Horn(hand)
     return false

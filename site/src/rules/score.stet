@@ -36,6 +36,15 @@ pub fn plan(written: [Written]) -> Score? {
     }
   }
 
+  // Every mark is about this note and the next, so what's proved of a join holds for the score.
+  claim if result is some(score) {
+    every i, entry in score.entries {
+      if entry.join is some(mark) {
+        score.entries.get(i + 1) is some(next) and mark == smears.join(entry.spot, next.spot)
+      }
+    }
+  }
+
   tune = written.map(it => it.note)
   best = try route.shortest(tune)
   entries = List.filled_by(written.size, i => {
