@@ -96,6 +96,10 @@ fn best_to(spot: Spot, routes: [Route]) -> Route? {
 
 // The route that a beginner takes, with every note as near to first position as it can be.
 pub fn by_habit(tune: [Note]) -> Route? {
+  claim every other: List<Spot> {
+    if plays(other, tune) { result is not none }
+  }
+
   var route = Route {}
   for note in tune { route = route.then(try spots.of_note(note).first()) }
   route
