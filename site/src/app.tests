@@ -156,3 +156,22 @@ test "random use doesn't break the page" {
   tab.set_frame_rate(10)
   tab.run_random_steps(40)
 }
+
+test "the curves and the position numbers line up with the notes" {
+  tab = open_tab("/")
+  frame = tab.bounding_box(css("#chart"))
+  curve = tab.bounding_box(css(".rung.current"))
+  expect (curve.y - frame.y).is_near(dot(tab, 4, 1).1, 2.0)
+  expect text(tab, ".position:nth-of-type(6)") == "6"
+  expect middle(tab, ".position:nth-of-type(6) text").0.is_near(dot(tab, 2, 6).0, 1.5)
+}
+
+test "a note cracks at the edge of the band that's drawn" {
+  tab = open_tab("/")
+  edge = tab.bounding_box(css(".grip")).y - tab.bounding_box(css("#chart")).y
+  tab.key_down("space")
+  tab.point_at(css("#chart"), 5.0, edge + 2.0)
+  expect tab.count(css(".crack-label")) == 0
+  tab.point_at(css("#chart"), 5.0, edge - 2.0)
+  expect tab.count(css(".crack-label")) == 1
+}

@@ -78,3 +78,10 @@ test "pressing a mark tries that move, which cracks only if the mark says so" {
   tab.click("B♭2 to B2 always cracks, since no harmonic reaches both")
   expect becomes_true(2s, () => tab.count(css(".crack-label")) == 1)
 }
+
+test "a tongued leap doesn't crack on a slow screen" {
+  tab = playing("Bb2 Bb4 - -")
+  tab.set_frame_rate(10)
+  wait(800ms)
+  expect note(tab) == "B♭4" and tab.count(css(".crack-label")) == 0
+}
