@@ -55,6 +55,21 @@ test "the breath lasts until both the key and the button have been let go" {
   expect not is_blowing(tab)
 }
 
+test "a second source of breath comes and goes without bending a settled note" {
+  tab = open_tab("/")
+  locked = "Locked in · in tune | 4 × 58.3 = 233.1 Hz | B♭3"
+  point_at_dot(tab, 4, 1, above: 12.0)
+  tab.key_down("space")
+  expect text(tab, ".readout .state b") == "Bending"
+  wait(500ms)
+  tab.pointer_down()
+  expect text(tab, ".readout p") == locked
+  tab.key_up("space")
+  expect text(tab, ".readout p") == locked
+  tab.key_down("space")
+  expect text(tab, ".readout p") == locked
+}
+
 test "a finger plays, until the touch is interrupted" {
   tab = open_tab("/")
   (x, y) = dot(tab, 3, 4)

@@ -26,6 +26,8 @@ pub data Hand { slide: Slide, lips: Lips }
 
 // The hand that plays the very center of a rung.
 pub fn Hand.on(harmonic: Harmonic, slide: Slide) -> Hand {
+  claim result.slide == slide and result.strain(harmonic) == 0
+
   Hand { slide, lips: tube.rung(harmonic, slide) }
 }
 
@@ -36,10 +38,21 @@ fn Hand.height(self) -> Int {
 }
 
 fn Hand.nearest_harmonic(self) -> Harmonic {
+  claim every other: Harmonic { @strain(result).abs() <= @strain(other).abs() }
+
   ((@height() + rung_gap / 2) / rung_gap).clamp(1, tube.top_harmonic)
 }
 
-fn Hand.strain(self, harmonic: Harmonic) -> Int { @height() - harmonic * rung_gap }
+fn Hand.strain(self, harmonic: Harmonic) -> Int {
+  spec step = tube.fundamental(@slide)
+  spec stray = (@lips - harmonic * step) * rung_gap
+
+  // It's past the grip just when the lips' own pitch is, on a side that has another rung.
+  claim (result > grip) == (harmonic < tube.top_harmonic and stray >= (grip + 1) * step)
+  claim (result < -grip) == (harmonic > 1 and stray < -grip * step)
+
+  @height() - harmonic * rung_gap
+}
 
 type Bend = Int where -widest_bend <= it <= widest_bend
 type Countdown = Int where 0 <= it <= settling_time
@@ -54,6 +67,8 @@ pub type Horn {
   claim if @settles_in == 0 { @bend == 0 }
   // The horn never stays on a rung that the lips have left.
   claim @hand.strain(@harmonic).abs() <= grip
+  // A silent horn remembers nothing of the last note.
+  claim if not @is_blowing { @settles_in == 0 and @harmonic == @hand.nearest_harmonic() }
 
 pub fn Horn.new(hand: Hand) -> Horn { Horn { hand, harmonic: hand.nearest_harmonic() } }
 
@@ -80,9 +95,13 @@ pub fn Horn.move_to(edit self, hand: Hand) -> Bool {
   claim @hand == hand and @is_blowing == old @is_blowing
   claim result == (@is_blowing and @harmonic != old @harmonic)
   claim result == (@is_blowing and hand.strain(old @harmonic).abs() > grip)
+  claim if result { @harmonic == hand.nearest_harmonic() }
 
-  // A hand that's held still doesn't put off the settling.
-  claim if hand == old @hand { @settles_in <= old @settles_in }
+  // A hand that's held still doesn't bend the note, or put off the settling.
+  claim if hand == old @hand { identical(self, old self) }
+
+  // A note never bends against the lips.
+  claim if @is_blowing and not result { (@bend - old @bend) * (@strain() - old @strain()) >= 0 }
 
   if not @is_blowing {
     self = Horn(hand)
@@ -104,14 +123,29 @@ pub fn Horn.move_to(edit self, hand: Hand) -> Bool {
 
 // A note that's started off center scoops to its rung.
 pub fn Horn.blow(edit self) {
+  claim @is_blowing and @hand == old @hand and @harmonic == old @harmonic
+
+  // A second source of breath leaves the note alone.
+  claim if old @is_blowing { identical(self, old self) }
+
+  // A new note starts between the lips and the rung, and is settled at once if they agree.
+  claim if not old @is_blowing { min(0, @strain()) <= @bend <= max(0, @strain()) }
+  claim if not old @is_blowing and @strain() == 0 { @is_settled() }
+
   if @is_blowing { return }
   @is_blowing = true
   @bend_by(@strain())
 }
 
-pub fn Horn.rest(edit self) { self = Horn(@hand) }
+pub fn Horn.rest(edit self) {
+  claim not @is_blowing and @hand == old @hand
+
+  self = Horn(@hand)
+}
 
 fn Horn.bend_by(edit self, pull: Int) {
+  proved require @is_blowing
+
   if pull / stiffness == 0 { return }
   @bend = (@bend + pull / stiffness).clamp(-widest_bend, widest_bend)
   @settles_in = settling_time
@@ -123,6 +157,9 @@ pub fn Horn.wait(edit self, milliseconds: Size) {
   claim @settles_in == max(0, old @settles_in - milliseconds)
   claim if milliseconds >= 400 { @is_settled() }
   claim @harmonic == old @harmonic and @hand == old @hand and @is_blowing == old @is_blowing
+
+  // On its way, it never drifts further off, or swings past the rung.
+  claim min(0, old @bend) <= @bend <= max(0, old @bend)
 
   left = max(0, @settles_in - milliseconds)
   @bend = if left == 0 { 0 } else { @bend * left / @settles_in }

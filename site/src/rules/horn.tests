@@ -15,6 +15,14 @@ test "a note that's started off center scoops to its rung" {
   expect horn.is_settled() and horn.pitch() == 233_092
 }
 
+test "a second breath doesn't bend a note that has settled off center" {
+  var horn = Horn(Hand { slide: 0, lips: 215_000 })
+  horn.blow()
+  horn.wait(400)
+  horn.blow()
+  expect horn.is_settled() and horn.pitch() == 233_092
+}
+
 test "tightening the lips bends a note sharp, and then it locks in again" {
   var horn = blown_on_fourth()
   expect not horn.move_to(Hand { slide: 0, lips: 265_000 })
