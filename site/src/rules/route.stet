@@ -2,7 +2,7 @@
 import ./notes { Note }
 import ./spots { Spot }
 
-// These two say what the problem is, without saying how to solve it.
+// These say what the problem is, without saying how to solve it.
 pub spec fn plays(path: [Spot], tune: [Note]) -> Bool {
   path.size == tune.size and every i in 0..path.size { path[i].note() == tune[i] }
 }
@@ -13,14 +13,27 @@ pub spec fn total_travel(path: [Spot]) -> Int {
   total_travel(path[..last]) + (path[last].slide() - path[last - 1].slide()).abs()
 }
 
-// `travel` is in millimeters. `stretch` adds up how far out the slide is at each note, and only
-// breaks ties, in favor of the more comfortable arm.
+// Adds up how far out the slide is at each note. It only breaks ties, in favor of the more
+// comfortable arm.
+pub spec fn total_stretch(path: [Spot]) -> Int { path.sum(spot => spot.slide()) }
+
+// No note of the path could be played with a shorter slide.
+pub spec fn is_habitual(path: [Spot]) -> Bool {
+  every spot in path {
+    every other: Spot {
+      if other.note() == spot.note() { spot.slide() <= other.slide() }
+    }
+  }
+}
+
+// Both sums are in millimeters.
 pub type Route {
   pub readonly spots: List<Spot> = [],
   pub readonly travel: Int = 0,
   stretch: Int = 0,
 }
   claim @travel == total_travel(@spots)
+  claim @stretch == total_stretch(@spots)
 
 fn Route.step_to(self, spot: Spot) -> Int {
   if @spots.last() is some(last) { (spot.slide() - last.slide()).abs() } else { 0 }
@@ -42,6 +55,13 @@ pub fn shortest(tune: [Note]) -> Route? {
     }
   }
 
+  // A tie goes to the shorter slide.
+  claim every other: List<Spot> {
+    if plays(other, tune) and result is some(route) and route.travel == total_travel(other) {
+      total_stretch(route.spots) <= total_stretch(other)
+    }
+  }
+
   // The rest of the tune only depends on where the arm is now, so it's enough to keep the best
   // route to each spot of the latest note.
   var routes: List<Route> = [Route {}]
@@ -57,10 +77,15 @@ pub fn shortest(tune: [Note]) -> Route? {
   routes.min_by(route => (route.travel, route.stretch))
 }
 
-// One of the routes ends where the path does, and has traveled no further.
+spec fn is_no_worse(route: Route, travel: Int, stretch: Int) -> Bool {
+  route.travel < travel or (route.travel == travel and route.stretch <= stretch)
+}
+
+// One of the routes ends where the path does, and is as good a way to get there.
 spec fn is_matched(path: [Spot], routes: [Route]) -> Bool {
   any route in routes {
-    route.spots.last() == path.last() and route.travel <= total_travel(path)
+    route.spots.last() == path.last()
+      and is_no_worse(route, total_travel(path), total_stretch(path))
   }
 }
 
@@ -87,7 +112,8 @@ fn best_to(spot: Spot, routes: [Route]) -> Route? {
   }
 
   claim every route in routes {
-    result is some(longer) and longer.travel <= route.travel + route.step_to(spot)
+    result is some(longer)
+      and is_no_worse(longer, route.travel + route.step_to(spot), route.stretch + spot.slide())
   }
 
   nearest = try routes.min_by(route => (route.travel + route.step_to(spot), route.stretch))
@@ -96,11 +122,17 @@ fn best_to(spot: Spot, routes: [Route]) -> Route? {
 
 // The route that a beginner takes, with every note as near to first position as it can be.
 pub fn by_habit(tune: [Note]) -> Route? {
+  claim if result is some(route) { plays(route.spots, tune) and is_habitual(route.spots) }
   claim every other: List<Spot> {
     if plays(other, tune) { result is not none }
   }
 
   var route = Route {}
-  for note in tune { route = route.then(try spots.of_note(note).first()) }
+  for at, note in tune {
+    invariant plays(route.spots, tune[..at]) and is_habitual(route.spots)
+
+    route = route.then(try spots.of_note(note).first())
+  }
+
   route
 }

@@ -15,6 +15,9 @@ test "a note at the end of a tune can decide where it starts" {
 test "a tie goes to the shorter slide" {
   expect positions([62]) == [1]
   expect positions([58, 58, 58]) == [1, 1, 1]
+
+  // F3 B♭4 E♭4 takes just as much travel in positions 1, 3 and 3.
+  expect positions([53, 70, 63]) == [1, 1, 3]
 }
 
 test "an empty tune takes no travel, and one with an unplayable note has no route" {
@@ -25,6 +28,12 @@ test "an empty tune takes no travel, and one with an unplayable note has no rout
 
 test "habit goes all the way in for F3, and all the way out again" {
   expect by_habit([48, 53, 48])?.travel == 2 * (495 - 2)
+}
+
+test "habit takes the positions of a beginner's chart, all the way up" {
+  chart = "7654321 7654321 54321 4321 321 32 321 21 21"  // From E2 to D5, a rung at a time.
+  route = by_habit(List.filled_by(35, i => Note(40 + i))) else panic("it's playable")
+  expect route.spots.map(spot => "{spot.position}").join("") == chart.replace(" ", "")
 }
 
 // Tries every way of playing the rest of a tune.
@@ -40,4 +49,12 @@ fn least_travel(from: Spot?, tune: [Note]) -> Int {
 test "no way of playing a tune is shorter" (picks: [u8; 7]) {
   tune = picks.map(pick => Note(40 + pick % 35))
   expect shortest(tune)?.travel == least_travel(none, tune)
+}
+
+// The score would mark it as the same note again, and hide that the move cracks.
+test "a note that's played again stays in its position" (before: u8, after: u8) {
+  for note in 40..=74 {
+    chosen = positions([40 + before % 35, note, note, 40 + after % 35])
+    expect chosen[1] == chosen[2]
+  }
 }

@@ -43,6 +43,7 @@ pub proof fn sounds_its_note(spot: Spot) {
 // Every way to play a note, with the shortest slide first.
 pub fn of_note(note: Note) -> List<Spot> {
   claim every spot: Spot { result.has(spot) == (spot.note() == note) }
+  claim every spot in result { result[0].slide() <= spot.slide() }
 
   var found = List<Spot>()
   for harmonic in 1..=tube.top_harmonic {
