@@ -13,6 +13,14 @@ const names: List<Text> = ["C", "D♭", "D", "E♭", "E", "F", "G♭", "G", "A�
 
 pub fn pitch(note: Note) -> Int { (middle_octave[note % 12] << (note / 12)) / 32 }
 
+// A4 is 440 Hz, and each note is the twelfth root of two above the last, to a quarter of a cent.
+pub proof fn is_equal_tempered(note: Note) {
+  claim pitch(69) == 440_000
+  claim if note > 0 {
+    105_931 * pitch(note - 1) < 100_000 * pitch(note) < 105_961 * pitch(note - 1)
+  }
+}
+
 pub fn name(note: Note) -> Text { "{names[note % 12]}{note / 12 - 1}" }
 
 // What a tuner would show: the nearest note, and how many cents sharp of it a pitch is.

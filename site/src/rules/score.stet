@@ -27,6 +27,34 @@ pub fn plan(written: [Written]) -> Score? {
     }
   }
 
+  // A tie goes to the shorter slide.
+  claim every other: List<Spot> {
+    if route.plays(other, wanted)
+        and result is some(score)
+        and score.travel == route.total_travel(other) {
+      route.total_stretch(path_of(score)) <= route.total_stretch(other)
+    }
+  }
+
+  // The beginner's figure is the travel with each note's shortest slide, and never beats the plan.
+  claim if result is some(score) {
+    any habit: List<Spot> {
+      route.plays(habit, wanted)
+        and route.is_habitual(habit)
+        and score.travel_by_habit == route.total_travel(habit)
+    }
+  }
+
+  claim if result is some(score) { score.travel <= score.travel_by_habit }
+
+  // Each note is as it was written, and has a mark just when another follows with no rest between.
+  claim if result is some(score) {
+    every i, entry in score.entries {
+      entry.written == written[i]
+        and (entry.join is not none) == (i + 1 < written.size and written[i].rests == 0)
+    }
+  }
+
   // A smear is marked only if this note and the next are on the same harmonic.
   claim if result is some(score) {
     every i, entry in score.entries {

@@ -14,6 +14,13 @@ test "each mark describes the move to the next note" {
   expect score.smear_count() == 1
 }
 
+test "a note has its mark however long it's held" {
+  for holds in 0..=8 {
+    marks: List<Join?> = [:smear, none]
+    expect planned("A2 {"- ".repeat(holds)} Bb2").entries.map(entry => entry.join) == marks
+  }
+}
+
 test "nothing smears across a rest, but the arm still travels" {
   score = planned("A2 . Bb2")
   expect score.smear_count() == 0 and score.travel == 88

@@ -16,6 +16,11 @@ test "F3 in first position can't smear to B♭3, but it can from sixth" {
   expect join(at(3, 1), at(4, 1)) == :elsewhere(Smear { from: at(4, 6), to: at(4, 1) })
 }
 
+test "of two other ways to smear, the one with the shorter slide is named" {
+  // F4 to G4 can also be smeared from sixth position to fourth.
+  expect join(at(6, 1), at(7, 2)) == :elsewhere(Smear { from: at(7, 4), to: at(7, 2) })
+}
+
 test "a note that's played again isn't a smear, wherever it's played" {
   expect join(at(3, 1), at(3, 1)) == :repeat
   expect join(at(3, 1), at(4, 6)) == :repeat

@@ -40,6 +40,19 @@ pub proof fn sounds_its_note(spot: Spot) {
   claim (tube.rung(spot.harmonic, spot.slide()) - written).abs() * 100 < written
 }
 
+// No spot is missing. If any slide brings a harmonic that close to a note, it has a spot for it.
+pub proof fn has_a_spot(harmonic: Harmonic, slide: Slide, note: Note) {
+  spec written = notes.pitch(note)
+
+  require (tube.rung(harmonic, slide) - written).abs() * 100 < written
+
+  claim any spot: Spot { spot.harmonic == harmonic and spot.note() == note }
+
+  position = note_with_slide_closed(harmonic) - note + 1
+  prove 1 <= position <= last_position and is_in_reach(harmonic, position)
+  prove Spot { harmonic, position }.note() == note
+}
+
 // Every way to play a note, with the shortest slide first.
 pub fn of_note(note: Note) -> List<Spot> {
   claim every spot: Spot { result.has(spot) == (spot.note() == note) }
