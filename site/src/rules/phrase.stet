@@ -98,9 +98,10 @@ fn read_note(word: Str, near: Note) -> Written {
 }
 
 fn spell(word: Str, near: Note) -> Spelling? {
-  capitals = word.replace("♭", "b").replace("♯", "#").upper_ascii()
+  capitals = word.upper_ascii()
   letter = try letters.find(try capitals.bytes.first())
-  (accidental, digits) = cut_accidental(capitals[1..])
+  after_letter = capitals[1..].replace("♭", "B").replace("♯", "#")
+  (accidental, digits) = cut_accidental(after_letter)
   lowest = Spelling { letter, accidental, octave: 0 }
   octave = match digits.size {
     0 => (near - lowest.number() + 6) / 12

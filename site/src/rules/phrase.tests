@@ -15,6 +15,11 @@ test "a note with no octave is the nearest to the one before it" {
   expect names("C3 F#") == "C3 F♯3"
 }
 
+test "a flat sign that has strayed from its letter isn't the note B" {
+  expect names("A ♭ G3") == "A3 G3"
+  for word in ["♭", "♭3", "♭♭3", "♭#3"] { expect faults(word) == [:not_a_note] }
+}
+
 test "a dash holds and a dot rests" {
   expect rhythm("- . F3 - - G3 . - A3-.") == [(3, 0), (1, 2), (2, 1)]
   expect rhythm("F3— G3…") == [(3, 0), (1, 3)]
