@@ -26,7 +26,15 @@ fn Spelling.number(self) -> Int {
 }
 
 // `rests` counts the beats of silence that follow the note.
-pub data Written { spelling: Spelling, note: Note, beats: Int = 1, rests: Int = 0 }
+pub type Written {
+  pub readonly spelling: Spelling,
+  pub readonly note: Note,
+  pub readonly beats: Int = 1,
+  pub readonly rests: Int = 0,
+}
+  // The name that's shown is the name of the note that's played.
+  claim @note == @spelling.number()
+  claim @beats >= 1 and @rests >= 0
 
 pub table Fault | explanation: Str {
   not_a_note    | "isn't a note. Write one like F3, Bb2 or C#4, with a space after it."
@@ -38,7 +46,11 @@ pub table Fault | explanation: Str {
 pub data Mistake { key word: Text, fault: Fault }
 
 // A word that's a mistake is left out, so that the rest can still be played.
-pub data Phrase { notes: List<Written> = [], mistakes: List<Mistake> = [] }
+pub type Phrase {
+  pub readonly notes: List<Written> = [],
+  pub readonly mistakes: List<Mistake> = [],
+}
+  claim every written in @notes { spots.is_playable(written.note) }
 
 pub fn read(text: Str) -> Phrase {
   var phrase = Phrase {}
@@ -89,6 +101,10 @@ fn Phrase.add_note(edit self, word: Str) {
 }
 
 fn read_note(word: Str, near: Note) -> Written {
+  // A word is kept just when it spells a note that the horn can play.
+  claim succeeds == (spell(word, near) is some(spelled) and spots.is_playable(spelled.number()))
+  claim if succeeds { result.spelling == spell(word, near) }
+
   spelling = spell(word, near) else fail Fault.not_a_note
   number = spelling.number()
   if number < spots.lowest_note { fail Fault.too_low }

@@ -9,10 +9,37 @@ test "notes are read in either case, and keep their spelling" {
   expect numbers("Cb4 B#3") == [59, 60]
 }
 
+test "every spelling of every note is read at its own pitch, or refused for the right reason" {
+  keyboard = "C.D.EF.G.A.B"
+  for number in 12..=131 {
+    letter = Char(keyboard[number % 12])
+    if letter == '.' { continue }
+    for (sign, shift) in [("", 0), ("b", -1), ("♭", -1), ("#", 1), ("♯", 1)] {
+      word = "{letter}{sign}{number / 12 - 1}"
+      match number + shift {
+        0..=27 => expect faults(word) == [:too_low]
+        28..=34 | 40..=74 => expect numbers(word) == [number + shift]
+        35..=39 => expect faults(word) == [:in_the_gap]
+        else => expect faults(word) == [:too_high]
+      }
+    }
+  }
+}
+
 test "a note with no octave is the nearest to the one before it" {
   expect names("C D E F G A B C") == "C3 D3 E3 F3 G3 A3 B3 C4"
   expect names("C4 b bb F") == "C4 B3 B♭3 F3"
   expect names("C3 F#") == "C3 F♯3"
+  expect names("B") == "B3" and names("C") == "C3"
+}
+
+test "with no octave, a note is at most five semitones down or six up, past any rest or mistake" {
+  for before in 45..=68 {
+    for next in before - 5..=before + 6 {
+      name = notes.name(next)
+      expect numbers("{notes.name(before)} . C9 {name[..name.size - 1]}") == [before, next]
+    }
+  }
 }
 
 test "a flat sign that has strayed from its letter isn't the note B" {

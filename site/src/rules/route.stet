@@ -48,6 +48,7 @@ fn Route.then(take self, spot: Spot) -> Route {
 
 // Returns none if the tune has a note that the horn can't play.
 pub fn shortest(tune: [Note]) -> Route? {
+  claim (result is not none) == every note in tune { spots.is_playable(note) }
   claim if result is some(route) { plays(route.spots, tune) }
   claim every other: List<Spot> {
     if plays(other, tune) {
@@ -66,6 +67,7 @@ pub fn shortest(tune: [Note]) -> Route? {
   // route to each spot of the latest note.
   var routes: List<Route> = [Route {}]
   for at, note in tune {
+    invariant routes.is_empty() == any earlier in tune[..at] { not spots.is_playable(earlier) }
     invariant every route in routes { plays(route.spots, tune[..at]) }
     invariant every other: List<Spot> {
       if plays(other, tune[..at]) { is_matched(other, routes) }

@@ -16,6 +16,8 @@ spec fn path_of(score: Score) -> [Spot] { score.entries.map(entry => entry.spot)
 pub fn plan(written: [Written]) -> Score? {
   spec wanted = written.map(it => it.note)
 
+  claim (result is not none) == every it in written { spots.is_playable(it.note) }
+
   // The spots play the phrase, the travel that's shown is theirs, and no other spots take less.
   claim if result is some(score) {
     route.plays(path_of(score), wanted) and score.travel == route.total_travel(path_of(score))
@@ -81,6 +83,9 @@ pub fn plan(written: [Written]) -> Score? {
 
   Score { entries, travel: best.travel, travel_by_habit: (try route.by_habit(tune)).travel }
 }
+
+// Whatever is typed gets a plan, which the page takes for granted.
+pub proof fn plans_any_text(text: Str) { claim plan(phrase.read(text).notes) is not none }
 
 fn entry_for(written: Written, spot: Spot, following: Spot?) -> Entry {
   join = if following is some(next) and written.rests == 0 {

@@ -53,9 +53,13 @@ pub proof fn has_a_spot(harmonic: Harmonic, slide: Slide, note: Note) {
   prove Spot { harmonic, position }.note() == note
 }
 
+// The horn plays E1 to B♭1, and E2 to D5.
+pub spec fn is_playable(note: Int) -> Bool { 28 <= note <= 34 or 40 <= note <= 74 }
+
 // Every way to play a note, with the shortest slide first.
 pub fn of_note(note: Note) -> List<Spot> {
   claim every spot: Spot { result.has(spot) == (spot.note() == note) }
+  claim result.is_empty() == not is_playable(note)
   claim every spot in result { result[0].slide() <= spot.slide() }
 
   var found = List<Spot>()
