@@ -2,6 +2,8 @@
 // and the note holds to one rung until the lips pull so far that it cracks to another.
 import ./tube { Harmonic, Slide }
 
+must not panic
+
 pub const loosest = 10_000
 pub const tightest = 620_000
 

@@ -16,8 +16,11 @@ pub table Accidental | shift: Int | sign: Str {
 
 type Letter = Int where 0 <= it < 7
 
+// An octave is written as one digit.
+type Octave = Int where 0 <= it <= 9
+
 // A note as it was written, since F♯ and G♭ are on different lines of the staff.
-pub data Spelling { letter: Letter, accidental: Accidental, octave: Int }
+pub data Spelling { letter: Letter, accidental: Accidental, octave: Octave }
 
 pub fn Spelling.name(self) -> Text { "{Char(letters[@letter])}{@accidental.sign}{@octave}" }
 
@@ -53,8 +56,14 @@ pub type Phrase {
   claim every written in @notes { spots.is_playable(written.note) }
 
 pub fn read(text: Str) -> Phrase {
+  // The text can come from a link, and a panic here would blank the page.
+  claim never panics
+
   var phrase = Phrase {}
-  for word in words(text) {
+  for at, word in words(text) {
+    // A word adds at most one beat, so the counts can't overflow.
+    invariant every written in phrase.notes { written.beats + written.rests <= at }
+
     if word is "-" | "." { phrase.add_beat(word == ".") } else { phrase.add_note(word) }
   }
 
@@ -125,7 +134,7 @@ fn spell(word: Str, near: Note) -> Spelling? {
     else => return none
   }
 
-  Spelling { ..lowest, octave }
+  Spelling { ..lowest, octave: try Octave.of(octave) }
 }
 
 fn cut_accidental(text: Str) -> (Accidental, Str) {

@@ -16,6 +16,7 @@ spec fn path_of(score: Score) -> [Spot] { score.entries.map(entry => entry.spot)
 pub fn plan(written: [Written]) -> Score? {
   spec wanted = written.map(it => it.note)
 
+  claim never panics
   claim (result is not none) == every it in written { spots.is_playable(it.note) }
 
   // The spots play the phrase, the travel that's shown is theirs, and no other spots take less.

@@ -29,7 +29,7 @@ pub fn fundamental(slide: Slide) -> Int {
 pub fn rung(harmonic: Harmonic, slide: Slide) -> Int { harmonic * fundamental(slide) }
 
 // The slide that brings a harmonic closest to a pitch.
-pub fn slide_for(harmonic: Harmonic, pitch: Int) -> Slide {
+pub fn slide_for(harmonic: Harmonic, pitch: Size) -> Slide {
   require pitch > 0
 
   wanted_length = harmonic * speed_of_sound * 1000 / (2 * pitch)
