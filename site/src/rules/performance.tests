@@ -1,6 +1,7 @@
 import ./horn { Horn }
 import ./notes
 import ./phrase
+import ./smears
 
 fn entries_of(text: Str) -> List<Entry> {
   (score.plan(phrase.read(text).notes) else panic("it's playable")).entries
@@ -44,4 +45,66 @@ test "a move that's tried in one breath does what its mark says" {
   (before, after) = heard(of_join(entries_of("Bb2 F3 Bb3"), 1)).cut('!')
   expect before.starts_with(", F3")
   expect (after else "").ends_with("B♭3 , F3 G♭3 G3 A♭3 A3 B♭3")
+}
+
+fn every_spot() -> List<Spot> {
+  List.filled_by(10, i => spots.of_harmonic(i + 1)).flat_map(rung => rung)
+}
+
+// Every semitone from one note to another, as `heard` writes them.
+fn scale(from: Int, to: Int) -> Text {
+  step = if to < from { -1 } else { 1 }
+  List.filled_by((to - from).abs() + 1, i => notes.name(from + i * step)).join(" ")
+}
+
+test "from any spot to any other, the horn does what the mark says" {
+  for from in every_spot() {
+    for to in every_spot().filter(it => it.note() != from.note()) {
+      (first, last) = (notes.name(from.note()), notes.name(to.note()))
+      written = phrase.read("{first} {last}").notes
+      mark = smears.join(from, to)
+      entries = [
+        Entry { written: written[0], spot: from, join: mark },
+        Entry { written: written[1], spot: to, join: none },
+      ]
+
+      played = heard(of_join(entries, 0), frame: 60)
+      smear = ", {scale(from.note(), to.note())}"
+      expect played.starts_with(", {first}") and played.contains("!") == (mark != :smear)
+      match mark {
+        :smear => expect played == smear
+        :elsewhere(_) => expect played.ends_with("{last} {smear}")
+        else => expect played.ends_with(last) and played.find_last(',') == 0
+      }
+    }
+  }
+}
+
+test "each beat of a score sounds its own note at its spot, or is silent for a rest" (
+  picks: [(Spot, u8, u8); 5],
+) {
+  var text = "", beats = List<Int?>()
+  for i, (spot, holds, rests) in picks {
+    text.add("{notes.name(spot.note())} {"- ".repeat(holds % 5)}{". ".repeat(rests % 3)}")
+    beats.grow_by(1 + holds % 5, i)
+    beats.grow_by(rests % 3, none)
+  }
+
+  entries = entries_of(text)
+  var played = of_score(entries), poses = List<Pose>()
+  while played.advance(10.0) is some(pose) { poses.push(pose) }
+
+  // There are 12 frames before the first beat, and 40 in each. This looks 10 into a beat.
+  expect poses.size == 12 + 40 * beats.size
+  for count, sounding in beats {
+    pose = poses[22 + 40 * count]
+    if sounding is some(i) {
+      spot = entries[i].spot
+      expect pose == Pose { entry: i, hand: Hand.on(spot.harmonic, spot.slide()), is_blowing: true }
+    } else {
+      expect not pose.is_blowing
+    }
+  }
+
+  expect not heard(of_score(entries), frame: 175).contains("!")
 }
