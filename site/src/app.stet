@@ -13,6 +13,9 @@ const config = site.Config { base: "./" }
 
 with Speaker = BrowserSpeaker {}
 
+// Nothing goes around the horn to make a sound of its own.
+claim never uses Speaker.play except [player.sound_the_horn]
+
 // A field or a button keeps its own keys while it has the focus.
 view Page() {
   <main on.keydown={if event.target_is_self { keys.play(event) }} on.keyup={keys.release(event)}>

@@ -18,6 +18,17 @@ test "the speaker gets the note that's blown, as hard as the slider says"
   expect sounding() == Tone {}
 }
 
+test "the speaker gets a bend while it lasts" with test_tabs, Speaker = QuietSpeaker {} {
+  tab = open_tab("/")
+  tab.key_down("space")
+  tab.point_at(css("#chart"), 5.0, (helpers.dot(tab, 4, 1).1 + helpers.dot(tab, 5, 1).1) / 2.0)
+
+  // The lips are half a rung sharp, and the note follows by a quarter of that.
+  expect ((sounding()?.pitch else 0) - 58_273 * 4125 / 1000).abs() < 500
+  wait(450ms)
+  expect sounding() == Tone { pitch: 4 * 58_273, harmonic: 4, breath: 70 }
+}
+
 test "a hidden tab falls silent" with test_tabs, Speaker = QuietSpeaker {} {
   tab = open_tab("/")
   tab.key_down("space")

@@ -1,6 +1,8 @@
 // Makes the trombone's sound, a sample at a time.
 import math { tau }
 import random
+import ../rules/horn { Horn }
+import ../rules/tube
 import ./room { Room }
 
 // How long each change takes to get most of the way, in seconds.
@@ -18,6 +20,18 @@ const inaudible = 0.0001
 
 // What the horn should be sounding. The pitch is in millihertz, and the breath is in percent.
 pub data Tone { pitch: Int = 0, harmonic: Int = 0, breath: Int = 0 }
+
+pub fn tone_of(trombone: Horn, force: Int) -> Tone {
+  claim result.breath == if trombone.is_blowing { force } else { 0 }
+
+  // What's sent to be sounded for a settled note is a whole-numbered harmonic of the current tube.
+  claim if trombone.is_blowing and trombone.is_settled() {
+    result.pitch == trombone.harmonic * tube.fundamental(trombone.hand.slide)
+  }
+
+  if not trombone.is_blowing { return Tone {} }
+  Tone { pitch: trombone.pitch(), harmonic: trombone.harmonic, breath: force }
+}
 
 // The air in the tube, vibrating on one harmonic.
 data Vibration { hertz: F64, phase: F64 = 0.0, level: F64 = 0.0 }

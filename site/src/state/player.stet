@@ -6,7 +6,7 @@ import ../rules/spots
 import ../rules/trail { Trail }
 import ../rules/tube { Slide }
 import ../sound/speaker { Speaker }
-import ../sound/synth { Tone }
+import ../sound/synth
 
 // A hidden tab gets no frames, so the gap between two can be far longer than this.
 const longest_frame = 100
@@ -38,11 +38,7 @@ pub var speed = 100
 // How hard the breath is, in percent.
 pub var force = 70
 
-live tone = if @trombone.is_blowing {
-  Tone { pitch: @trombone.pitch(), harmonic: @trombone.harmonic, breath: @force }
-} else {
-  Tone {}
-}
+live tone = synth.tone_of(@trombone, @force)
 
 task sound_the_horn {
   restart on @tone
