@@ -35,6 +35,45 @@ test "each kind of move has its own sign and its own words" {
   expect tab.count(css(".smear-line")) == 1 and tab.count(in_entry(1, ".smear-line")) == 1
 }
 
+test "nothing is drawn or counted as a smear across a rest, a repeat or a change of rung" {
+  tab = open_tab("/")
+  for (phrase, smears) in [
+    ("G3 - - - A3", 1), ("G3 . A3", 0), ("G3 G3", 0), ("F#3 Gb3", 0), ("Bb2 F3 Bb3", 0),
+  ] {
+    tab.type("Phrase", phrase)
+    for sign in [".score .smear", ".smear-line", ".route-smear"] {
+      expect tab.count(css(sign)) == smears
+    }
+
+    expect tab.texts(css(".summary dd")).last() == "{smears}"
+  }
+}
+
+test "each sign and each figure is beside its own label" {
+  tab = open_tab("/")
+  tab.type("Phrase", "C3 F3 G3 Bb3")
+  for i, (sign, label) in [
+    (".smear", "true smear"),
+    (".elsewhere", "only in other positions"),
+    (".crack", "cracks"),
+  ] {
+    row = ".legend li:nth-child({i + 1})"
+    expect text(tab, row) == label and tab.count(css("{row} {sign}")) == 1
+  }
+
+  expect text(tab, ".summary dt, .summary dd")
+    == "least arm travel | 31 cm | beginner's way | 105 cm | true smears | 1"
+}
+
+test "an accidental applies only to its own note, on the staff as in the phrase" {
+  tab = open_tab("/")
+  tab.type("Phrase", "F#2 F Bb B")
+  expect text(tab, ".score .note b") == "5 | 6 | 1 | 7"
+  for i, sign in ["♯", "", "♭", ""] {
+    expect tab.texts(in_entry(i + 1, ".symbol text")).join("") == sign
+  }
+}
+
 test "the staff puts each note on its own line" {
   tab = open_tab("/")
   tab.type("Phrase", "D3 F#3 Gb3 - E2 G4")
@@ -105,4 +144,12 @@ test "the address keeps the phrase, for a reload or for a friend" {
   expect friend.value("Phrase") == "F#3 - B♭3 & ."
   tab.reload()
   expect text(tab, ".score .note small") == "F♯3 | B♭3"
+}
+
+test "a phrase that was cleared is still empty after a reload" {
+  tab = open_tab("/?phrase=F3")
+  tab.type("Phrase", "")
+  wait(1s)
+  tab.reload()
+  expect tab.value("Phrase") == ""
 }
