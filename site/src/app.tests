@@ -87,6 +87,33 @@ test "leaving the tab ends the breath" {
   expect not is_blowing(tab)
 }
 
+test "the browser's shortcuts don't play, and letting go of Command ends the breath" {
+  tab = open_tab("/")
+  tab.press("ctrl+up")
+  for key in ["ctrl", "space"] { tab.key_down(key) }
+  expect not is_blowing(tab) and note(tab) == "B♭3"
+  for key in ["ctrl", "space"] { tab.key_up(key) }
+
+  tab.key_down("space")
+  tab.key_down("meta")
+  expect is_blowing(tab)
+  tab.key_up("meta")
+  expect not is_blowing(tab)
+}
+
+test "a note between two positions is still on a whole harmonic, and reads as sharp" {
+  tab = open_tab("/")
+
+  // D♭4 has the slide at 75 mm, which is short of the 88 mm that A3 needs on the rung below.
+  for key in ["up", "right", "down"] {
+    tab.press(key)
+    wait(200ms)
+  }
+
+  tab.key_down("space")
+  expect text(tab, ".readout p") == "Locked in · 14¢ sharp | 4 × 55.4 = 221.8 Hz | A3"
+}
+
 test "the trombone and the ladder follow the slide, and the tube shows the harmonic" {
   tab = open_tab("/")
   expect text(tab, ".caption") == "2.94 m of tube holds 4 half-waves"

@@ -1,0 +1,44 @@
+import ./horn { Hand }
+
+// Plays in one breath, holding each hand for so many frames of 100 ms.
+fn found_by(holds: [(Hand, Int)]) -> List<Discovery> {
+  var trombone = Horn(holds[0].0), progress = Progress()
+  trombone.blow()
+  for (hand, frames) in holds {
+    _ = trombone.move_to(hand)
+    progress.watch(trombone, 0)
+    for _ in 0..frames {
+      trombone.wait(100)
+      progress.watch(trombone, 100)
+    }
+  }
+
+  progress.found
+}
+
+test "a note has to stay settled for 0.4 seconds to count as locked" {
+  expect found_by([(Hand.on(2, 0), 3)]) == []
+  expect found_by([(Hand.on(2, 0), 4)]) == [:lock]
+  expect found_by([(Hand { slide: 0, lips: 130_000 }, 5)]) == []
+  expect found_by([(Hand.on(1, 0), 3)]) == []
+  expect found_by([(Hand.on(1, 0), 4)]) == [:lock, :pedal]
+}
+
+test "a bend counts once it has come back, and the scoop at the start of a note doesn't" {
+  sharp = Hand { slide: 0, lips: 250_000 }
+  expect found_by([(Hand.on(4, 0), 1), (sharp, 3)]) == []
+  expect found_by([(Hand.on(4, 0), 1), (sharp, 4)]) == [:bend]
+  expect found_by([(sharp, 10)]) == [:lock]
+}
+
+test "a bugle call takes four rungs" {
+  rungs = List.filled_by(4, i => (Hand.on(3 + i, 0), 1))
+  expect found_by(rungs[..3]) == [:crack]
+  expect found_by(rungs) == [:crack, :bugle]
+}
+
+test "twins are the same note, held on two rungs" {
+  expect found_by([(Hand.on(3, 0), 4), (Hand.on(4, 493), 4)]) == [:lock, :crack, :twin]
+  expect found_by([(Hand.on(3, 0), 4), (Hand.on(4, 493), 3)]) == [:lock, :crack]
+  expect found_by([(Hand.on(3, 0), 4), (Hand.on(4, 383), 4)]) == [:lock, :crack]
+}
