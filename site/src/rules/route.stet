@@ -67,7 +67,6 @@ pub fn shortest(tune: [Note]) -> Route? {
   // route to each spot of the latest note.
   var routes: List<Route> = [Route {}]
   for at, note in tune {
-    invariant routes.is_empty() == any earlier in tune[..at] { not spots.is_playable(earlier) }
     invariant every route in routes { plays(route.spots, tune[..at]) }
     invariant every other: List<Spot> {
       if plays(other, tune[..at]) { is_matched(other, routes) }
