@@ -61,6 +61,14 @@ test "a passing pointer leaves a performance alone, and a press takes the horn b
   expect tab.count(css(".crack-label")) == 0
 }
 
+test "Space or an arrow key takes the horn back too" {
+  (key, name) = each(("space", "C3"), ("up", "F3"), ("left", "D♭3"))
+  tab = playing("C3 - - - - - - -")
+  tab.press_in(css("#chart"), key)
+  wait(300ms)
+  expect not is_blowing(tab) and note(tab) == name and tab.is_visible("Play")
+}
+
 test "a note in the score can be heard by itself, even during a performance" {
   tab = playing("C3 - - F3")
   tab.click("F3 in position 6, on harmonic 4")

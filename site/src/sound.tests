@@ -29,6 +29,19 @@ test "the speaker gets a bend while it lasts" with test_tabs, Speaker = QuietSpe
   expect sounding() == Tone { pitch: 4 * 58_273, harmonic: 4, breath: 70 }
 }
 
+test "letting go of a key that a performance took over from doesn't break its note"
+    with test_tabs, Speaker = QuietSpeaker {} {
+  tab = open_tab("/?phrase=F3---")
+  tab.key_down("space")
+  tab.click("Play")
+  wait(250ms)
+  tab.focus(css("#chart"))
+  sent = Speaker.play.calls.size
+  tab.key_up("space")
+  wait(100ms)
+  expect Speaker.play.calls.size == sent and sounding()?.harmonic == 3
+}
+
 test "a hidden tab falls silent" with test_tabs, Speaker = QuietSpeaker {} {
   tab = open_tab("/")
   tab.key_down("space")

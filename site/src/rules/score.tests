@@ -17,7 +17,8 @@ test "each mark describes the move to the next note" {
 test "a note has its mark however long it's held" {
   for holds in 0..=8 {
     marks: List<Join?> = [:smear, none]
-    expect planned("A2 {"- ".repeat(holds)} Bb2").entries.map(entry => entry.join) == marks
+    score = planned("A2 {"- ".repeat(holds)} Bb2")
+    expect score.entries.map(entry => entry.join) == marks and score.smear_count() == 1
   }
 }
 

@@ -32,6 +32,16 @@ test "a held note has its pitch and its overtones, and nothing between them" {
   for hertz in [116.0, 230.0, 234.0, 348.0] { expect strength(heard, hertz, rate: rate) < 0.002 }
 }
 
+test "a smear ends exactly on its pitch, even on the lowest note, where a hertz is 42 cents" {
+  var synth = holding(58_273)
+  synth.play(Tone { pitch: 41_203, harmonic: 4, breath: 80 })
+  _ = listen(edit synth, 0.5)
+
+  // The twentieth overtone is at 824.06 Hz, and the other two pitches are two cents from it.
+  heard = listen(edit synth, 1.0)
+  for off in [823.1, 825.0] { expect strength(heard, 824.06) > 5.0 * strength(heard, off) }
+}
+
 test "it's silent before the breath, and dies away after it" {
   var unplayed = Synth(48_000.0)
   expect peak(listen(edit unplayed, 0.1)) == 0.0
