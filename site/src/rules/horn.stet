@@ -53,6 +53,9 @@ fn Hand.strain(self, harmonic: Harmonic) -> Int {
   claim (result > grip) == (harmonic < tube.top_harmonic and stray >= (grip + 1) * step)
   claim (result < -grip) == (harmonic > 1 and stray < -grip * step)
 
+  // Within the grip, it's how far their pitch is from the rung's, rounded down.
+  claim if stray.abs() <= grip * step { result * step <= stray < (result + 1) * step }
+
   @height() - harmonic * rung_gap
 }
 
