@@ -34,6 +34,22 @@ test "tightening the lips bends a note sharp, and then it locks in again" {
   expect horn.pitch() == 233_092
 }
 
+// Tightens the lips by so many millihertz over 0.64 seconds, and gives how sharp the note then is.
+fn nudged(tighter: Int, frame: Size) -> Int {
+  var horn = blown_on_fourth()
+  for time in frame..=640 by frame {
+    _ = horn.move_to(Hand { slide: 0, lips: 233_092 + tighter * time / 640 })
+    horn.wait(frame)
+  }
+
+  horn.pitch() - 233_092
+}
+
+test "a gentle nudge bends a note on a screen with 125 frames a second" {
+  // The note is pulled up at 10 Hz a second, and loses 2% of its bend in each frame.
+  expect 3100 < nudged(26_000, 8) < 3300
+}
+
 test "a note cracks once, and doesn't flutter back when the hand trembles" {
   var horn = blown_on_fourth()
   expect horn.move_to(Hand { slide: 0, lips: 270_000 })
