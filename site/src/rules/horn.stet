@@ -108,6 +108,11 @@ pub fn Horn.move_to(edit self, hand: Hand) -> Bool {
   // A note never bends against the lips.
   claim if @is_blowing and not result { (@bend - old @bend) * (@strain() - old @strain()) >= 0 }
 
+  // No pull is too gentle to count, so a slow hand or a fast screen still bends the note.
+  claim if @is_blowing and not result and @strain() != old @strain() {
+    not @is_settled() and (@bend != old @bend or @bend.abs() == widest_bend)
+  }
+
   if not @is_blowing {
     self = Horn(hand)
     return false

@@ -50,6 +50,15 @@ test "a gentle nudge bends a note on a screen with 125 frames a second" {
   expect 3100 < nudged(26_000, 8) < 3300
 }
 
+test "a nudge bends a note just as far at any frame rate" (amount: i8) {
+  tighter = 280 * Int(amount)
+  usual = nudged(tighter, 16)
+  for frame in [2, 4, 8, 32] {
+    // That's to within 4% of the bend, and half a cent.
+    expect (nudged(tighter, frame) - usual).abs() <= usual.abs() / 25 + 67
+  }
+}
+
 test "a note cracks once, and doesn't flutter back when the hand trembles" {
   var horn = blown_on_fourth()
   expect horn.move_to(Hand { slide: 0, lips: 270_000 })
