@@ -13,9 +13,10 @@ pub table Discovery | title: Str | task: Str                                    
   pedal             | "Pedal"    | "Loosen all the way, and hold the bottom rung." | "That's the fundamental. Every rung is a multiple of it."
 }
 
-// In milliseconds, thousandths of a rung, and millimeters.
+const clear_bend = horn.bend_per_rung / 25
+
+// In milliseconds and millimeters.
 const long_enough = 400
-const clear_bend = 40
 const whole_slide = 540
 const steady_slide = 60
 

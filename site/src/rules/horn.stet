@@ -14,9 +14,13 @@ pub const rung_gap = 1000
 // between two rungs doesn't flutter between them.
 pub const grip = 620
 
+// Bends are counted in millionths of the gap. One frame changes a bend so little that anything
+// coarser would round it away.
+pub const bend_per_rung = 1_000_000
+
 // The note follows this fraction of the lips' movement, up to a limit.
 const stiffness = 4
-const widest_bend = 150
+const widest_bend = 150_000
 
 // A bent note is back on its rung once the hand has been still for this many milliseconds.
 const settling_time = 400
@@ -92,7 +96,7 @@ pub fn Horn.pitch(self) -> Int {
   // Even a bent note is never so far from its rung that it could be taken for another.
   claim (result - @harmonic * step).abs() * 6 < step
 
-  tube.rung(@harmonic, @hand.slide) + tube.fundamental(@hand.slide) * @bend / rung_gap
+  tube.rung(@harmonic, @hand.slide) + tube.fundamental(@hand.slide) * @bend / bend_per_rung
 }
 
 // Returns true if the move cracked the note.
@@ -133,13 +137,15 @@ pub fn Horn.move_to(edit self, hand: Hand) -> Bool {
 
 // A note that's started off center scoops to its rung.
 pub fn Horn.blow(edit self) {
+  spec bend_to_lips = (old @strain()) * (bend_per_rung / rung_gap)
+
   claim @is_blowing and @hand == old @hand and @harmonic == old @harmonic
 
   // A second source of breath leaves the note alone.
   claim if old @is_blowing { identical(self, old self) }
 
   // A new note starts between the lips and the rung, and is settled at once if they agree.
-  claim if not old @is_blowing { min(0, @strain()) <= @bend <= max(0, @strain()) }
+  claim if not old @is_blowing { min(0, bend_to_lips) <= @bend <= max(0, bend_to_lips) }
   claim if not old @is_blowing and @strain() == 0 { @is_settled() }
 
   if @is_blowing { return }
@@ -154,10 +160,10 @@ pub fn Horn.rest(edit self) {
 }
 
 fn Horn.bend_by(edit self, pull: Int) {
-  proved require @is_blowing
+  proved require @is_blowing and pull.abs() <= 2 * grip
 
-  if pull / stiffness == 0 { return }
-  @bend = (@bend + pull / stiffness).clamp(-widest_bend, widest_bend)
+  if pull == 0 { return }
+  @bend = (@bend + pull * (bend_per_rung / rung_gap / stiffness)).clamp(-widest_bend, widest_bend)
   @settles_in = settling_time
 }
 

@@ -24,7 +24,7 @@ fn intonation(cents: Int) -> Text {
 // The multiple is a whole number unless the note is bent.
 fn multiple(trombone: Horn) -> Text {
   if trombone.is_settled() { return "{trombone.harmonic}" }
-  (F64(trombone.harmonic) + F64(trombone.bend) / F64(horn.rung_gap)).to_fixed(2)
+  (F64(trombone.harmonic) + F64(trombone.bend) / F64(horn.bend_per_rung)).to_fixed(2)
 }
 
 pub view Readout(trombone: Horn) {
