@@ -37,6 +37,20 @@ test "a bugle call takes four rungs" {
   expect found_by(rungs) == [:crack, :bugle]
 }
 
+test "rungs that were jumped over aren't part of a bugle call" {
+  expect found_by([(Hand.on(2, 0), 1), (Hand.on(5, 0), 1)]) == [:crack]
+}
+
+test "a bugle call counts when the slide has only just come to rest" {
+  hands = [Hand.on(2, 130), Hand.on(2, 180), Hand.on(3, 185), Hand.on(4, 191), Hand.on(5, 185)]
+  expect found_by(hands.map(hand => (hand, 1))) == [:crack, :bugle]
+}
+
+test "five semitones aren't the longest smear, even if the slide goes on to its end" {
+  // D♭4 is in second position, at 75 mm.
+  expect found_by([(Hand.on(5, 75), 1), (Hand.on(5, 620), 1)]) == []
+}
+
 test "twins are the same note, held on two rungs" {
   expect found_by([(Hand.on(3, 0), 4), (Hand.on(4, 493), 4)]) == [:lock, :crack, :twin]
   expect found_by([(Hand.on(3, 0), 4), (Hand.on(4, 493), 3)]) == [:lock, :crack]
