@@ -51,6 +51,37 @@ test "five semitones aren't the longest smear, even if the slide goes on to its 
   expect found_by([(Hand.on(5, 75), 1), (Hand.on(5, 620), 1)]) == []
 }
 
+fn is_bugle_call(hands: [Hand]) -> Bool {
+  is_steady = hands.all(a => hands.all(b => a.slide - b.slide <= 60))
+  is_steady and Set.of(hands.map(hand => Horn(hand).harmonic)).size >= 4
+}
+
+test "a bugle call is found just when some stretch of the breath is one" (
+  moves: [(Harmonic, u8); 12],
+) {
+  hands = moves.map(((harmonic, drift)) => Hand.on(harmonic, drift / 2))
+  var has_call = false
+  for end in 0..=hands.size {
+    for start in 0..end { has_call = has_call or is_bugle_call(hands[start..end]) }
+  }
+
+  expect found_by(hands.map(hand => (hand, 1))).has(:bugle) == has_call
+}
+
+test "the longest smear is found just when its ends are the notes of positions 1 and 7" (
+  harmonic: Harmonic,
+  from: u8,
+  short_by: u8,
+) {
+  first_position = [34, 46, 53, 58, 62, 65, 68, 70, 72, 74][harmonic - 1]
+  hands = [Hand.on(harmonic, from / 2), Hand.on(harmonic, tube.reach - Int(short_by) / 2)]
+  ends = hands.map(hand => Int(notes.tuning(hand.lips).note))
+  holds = hands.map(hand => (hand, 1))
+  for played in [holds, holds.reversed()] {
+    expect found_by(played).has(:smear) == (ends == [first_position, first_position - 6])
+  }
+}
+
 test "twins are the same note, held on two rungs" {
   expect found_by([(Hand.on(3, 0), 4), (Hand.on(4, 493), 4)]) == [:lock, :crack, :twin]
   expect found_by([(Hand.on(3, 0), 4), (Hand.on(4, 493), 3)]) == [:lock, :crack]
