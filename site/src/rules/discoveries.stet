@@ -15,9 +15,9 @@ pub table Discovery | title: Str | task: Str                                    
 
 const clear_bend = horn.bend_per_rung / 25
 
-// In milliseconds and millimeters.
+// In milliseconds, semitones and millimeters.
 const long_enough = 400
-const whole_slide = 540
+const longest_smear = 6
 const steady_slide = 60
 
 data Span { low: Int, high: Int }
@@ -29,21 +29,19 @@ fn Span.width(self) -> Int { @high - @low }
 // What has happened since the note came to this rung.
 data Stay {
   harmonic: Harmonic,
-  slides: Span,
+  notes: Span,
   note: Note? = none,
   held_for: Int = 0,
   has_locked: Bool = false,
   has_bent: Bool = false,
 }
 
-// The rungs that have been played since the slide last moved far.
-data Call { slides: Span, harmonics: Span }
-
 pub type Progress {
   // In the order that they were found.
   pub readonly found: List<Discovery> = [],
   stay: Stay? = none,
-  call: Call? = none,
+  // The rungs of a bugle call so far, each with where the slide has been since it last sounded.
+  call: Map<Harmonic, Span> = Map(),
   first_rungs: Map<Note, Harmonic> = Map(),
 }
 
@@ -54,7 +52,7 @@ pub fn Progress.next(self) -> Discovery? { Discovery.all.first_where(it => not @
 pub fn Progress.watch(edit self, trombone: Horn, milliseconds: Int) {
   if not trombone.is_blowing {
     @stay = none
-    @call = none
+    @call.clear()
     return
   }
 
@@ -72,7 +70,7 @@ fn Progress.find(edit self, discovery: Discovery) {
 }
 
 fn Stay.extend(edit self, trombone: Horn, note: Note, milliseconds: Int) {
-  @slides.include(trombone.hand.slide)
+  @notes.include(note)
   @held_for = if trombone.is_settled() and @note == note { @held_for + milliseconds } else { 0 }
   @note = note
   if trombone.is_settled() { @has_locked = true }
@@ -80,13 +78,13 @@ fn Stay.extend(edit self, trombone: Horn, note: Note, milliseconds: Int) {
 }
 
 fn Progress.watch_stay(edit self, trombone: Horn, milliseconds: Int) {
-  note = notes.tuning(trombone.pitch()).note
-  var now = @stay else Stay { harmonic: trombone.harmonic, slides: Span(trombone.hand.slide) }
+  note = notes.tuning(tube.rung(trombone.harmonic, trombone.hand.slide)).note
+  var now = @stay else Stay { harmonic: trombone.harmonic, notes: Span(note) }
   now.extend(trombone, note, milliseconds)
   @stay = now
 
   if now.has_bent and trombone.is_settled() { @find(:bend) }
-  if now.slides.width() >= whole_slide { @find(:smear) }
+  if now.notes.width() >= longest_smear { @find(:smear) }
   if now.held_for < long_enough { return }
   @find(:lock)
   if now.harmonic == 1 { @find(:pedal) }
@@ -94,12 +92,9 @@ fn Progress.watch_stay(edit self, trombone: Horn, milliseconds: Int) {
 }
 
 fn Progress.watch_call(edit self, trombone: Horn) {
-  fresh = Call { slides: Span(trombone.hand.slide), harmonics: Span(trombone.harmonic) }
-  var now = @call else fresh
-  now.slides.include(trombone.hand.slide)
-  now.harmonics.include(trombone.harmonic)
-  if now.slides.width() > steady_slide { now = fresh }
-  @call = now
+  for _, edit slides in @call { slides.include(trombone.hand.slide) }
+  @call.retain((_, slides) => slides.width() <= steady_slide)
+  @call[trombone.harmonic] = Span(trombone.hand.slide)
 
-  if now.harmonics.width() >= 3 { @find(:bugle) }
+  if @call.size >= 4 { @find(:bugle) }
 }
