@@ -37,6 +37,16 @@ test "doing what the coach says makes each discovery in turn" {
   expect text(tab, ".task b") == "You've found them all."
 }
 
+test "the keyboard can bend a note, so the coach goes on past that task" {
+  tab = open_tab("/")
+  tab.key_down("space")
+  wait(600ms)
+  tab.press("shift+up")
+  expect text(tab, ".readout .state b, .readout .sum") == "Bending | 4.06 × 58.3 = 236.7 Hz"
+  wait(600ms)
+  expect latest(tab) == "✓ Bend. | 2 of 7 discovered"
+}
+
 test "a smear with a breath in it doesn't count, and nor does a bugle call that moves the slide" {
   tab = open_tab("/")
   tab.key_down("space")

@@ -65,6 +65,13 @@ test "each sign and each figure is beside its own label" {
     == "least arm travel | 31 cm | beginner's way | 105 cm | true smears | 1"
 }
 
+test "the keyboard can find out what the beginner's way is" {
+  tab = open_tab("/")
+  tab.press_in("Speed", "tab")
+  wait(400ms)
+  expect text(tab, "[role=tooltip]").starts_with("The travel if every note")
+}
+
 test "an accidental applies only to its own note, on the staff as in the phrase" {
   tab = open_tab("/")
   tab.type("Phrase", "F#2 F Bb B")
