@@ -170,6 +170,18 @@ test "the breath's slider keeps its arrow keys, and Space still blows" {
   expect is_blowing(tab) and note(tab) == "B♭3" and tab.value("Breath") == "71"
 }
 
+test "Tab reaches every tooltip on the page" {
+  tab = open_tab("/?phrase=C3,F3")
+  var tips = Set<Text>()
+  for _ in 0..tab.count(css("button, input, textarea, [tabindex]")) {
+    tab.press("tab")
+    wait(400ms)
+    for tip in tab.texts(css("[role=tooltip]")) { tips.add(tip) }
+  }
+
+  expect tips.size == tab.count(css("[data-tip]"))
+}
+
 test "the page fits a phone, and the readout covers none of the top rung" {
   tab = open_tab("/")
   tab.resize(each(340, 390, 800), 740)

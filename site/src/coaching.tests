@@ -47,6 +47,21 @@ test "the keyboard can bend a note, so the coach goes on past that task" {
   expect latest(tab) == "✓ Bend. | 2 of 7 discovered"
 }
 
+test "the keyboard alone can make every discovery" {
+  tab = open_tab("/")
+  tab.set_frame_rate(20)
+  tab.key_down("space")
+  for (key, times) in [
+    ("shift+down", 1), ("down", 1), ("right", 6), ("up", 1), ("left", 1), ("down", 3),
+  ] {
+    wait(1s)
+    for _ in 0..times { tab.press(key) }
+  }
+
+  wait(1s)
+  expect text(tab, ".task b") == "You've found them all."
+}
+
 test "a smear with a breath in it doesn't count, and nor does a bugle call that moves the slide" {
   tab = open_tab("/")
   tab.key_down("space")
