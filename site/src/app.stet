@@ -24,6 +24,7 @@ view Page() {
         <h1>"Lips " <i>"and"</i> " Slide"</h1>
         <p class="with-keys">
           "Hold " <kbd>"Space"</kbd> " or press the chart to blow, then move."
+          <small>"The arrow keys step from note to note, or nudge with Shift."</small>
         </p>
         <p class="with-touch">"Touch the chart to blow, then slide your finger."</p>
         <label class="force">

@@ -162,6 +162,27 @@ test "the arrow keys smear along a rung, and step between rungs" {
   expect note(tab) == "C5"
 }
 
+test "with Shift the slide moves under still lips, and both stop at their ends" {
+  tab = open_tab("/")
+  tab.key_down("space")
+
+  // The lips stay at 233.1 Hz, which is 4.60 rungs with the slide at 220 mm, and 4.65 at 240.
+  for _ in 0..11 { tab.press("shift+right") }
+  expect text(tab, ".caption") == "3.38 m of tube holds 4 half-waves"
+  tab.press("shift+right")
+  expect text(tab, ".caption") == "3.42 m of tube holds 5 half-waves"
+
+  for (key, times, caption) in [
+    ("shift+left", 14, "2.94 m of tube holds 4 half-waves"),
+    ("shift+down", 18, "2.94 m of tube holds 1 half-wave"),
+    ("shift+up", 44, "2.94 m of tube holds 10 half-waves"),
+    ("shift+right", 33, "4.18 m of tube holds 10 half-waves"),
+  ] {
+    for _ in 0..times { tab.press(key) }
+    expect text(tab, ".caption") == caption
+  }
+}
+
 test "the breath's slider keeps its arrow keys, and Space still blows" {
   tab = open_tab("/")
   tab.press_in("Breath", "right")

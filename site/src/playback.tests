@@ -62,7 +62,7 @@ test "a passing pointer leaves a performance alone, and a press takes the horn b
 }
 
 test "Space or an arrow key takes the horn back too" {
-  (key, name) = each(("space", "C3"), ("up", "F3"), ("left", "D♭3"))
+  (key, name) = each(("space", "C3"), ("up", "F3"), ("left", "D♭3"), ("shift+up", "C3"))
   tab = playing("C3 - - - - - - -")
   tab.press_in(css("#chart"), key)
   wait(300ms)

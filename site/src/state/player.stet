@@ -14,6 +14,10 @@ const longest_frame = 100
 // How fast an arrow key moves the slide, in millimeters a millisecond.
 const arm_speed = 1
 
+// A nudge moves the slide this many millimeters, or the lips by this fraction of a rung.
+const slide_nudge = 20
+const nudges_per_rung = 4
+
 // Several things can supply breath at once, and it lasts until all of them have let go.
 pub type Breath = key | pointer(Int)
 
@@ -76,7 +80,17 @@ pub fn step_slide(way: spots.Way) {
   @heading = spots.next_stop(@trombone.harmonic, @heading else @trombone.hand.slide, way)
 }
 
-// The lips follow the rung, so the arrow keys always make a clean smear.
+// Moves the slide or the lips without the other, as a pointer can, so the note bends and cracks.
+pub fn nudge(outward: Int = 0, tighter: Int = 0) {
+  stop_performing()
+  @heading = none
+  from = @trombone.hand
+  slide = from.slide + outward * slide_nudge
+  lips = from.lips + tighter * tube.fundamental(from.slide) / nudges_per_rung
+  move_to(Hand { slide: slide.clamp(0, tube.reach), lips: lips.clamp(horn.loosest, horn.tightest) })
+}
+
+// The lips follow the rung, so a step of the slide always makes a clean smear.
 fn continue_glide(milliseconds: Size) {
   goal = @heading else return
   most = milliseconds * arm_speed

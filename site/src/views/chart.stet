@@ -24,7 +24,7 @@ pub view Chart() {
     id="chart"
     role="application"
     tabindex="0"
-    aria-label="Trombone. Space blows, left and right move the slide, and up and down change the harmonic."
+    aria-label="Trombone. Space blows, left and right move the slide, and up and down change the harmonic. With Shift, they nudge."
     class.blowing={player.trombone.is_blowing}
     on.keydown={keys.steer(event)}
     on.pointerenter={take_keys()}

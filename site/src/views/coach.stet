@@ -16,10 +16,13 @@ pub view Coach(progress: Progress) {
       }
     </div>
     <div class="tally">
-      <div aria-hidden="true">
+      <div>
         for discovery in Discovery.all {
           is_found = progress.found.has(discovery)
           <i
+            role="img"
+            tabindex="0"
+            aria-label="{discovery.title}, {if is_found { "discovered" } else { "to discover" }}"
             class.found={is_found}
             data-tip="{discovery.title}. {if is_found { discovery.lesson } else { discovery.task }}"
           ></i>

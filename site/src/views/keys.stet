@@ -20,6 +20,10 @@ pub fn release(event: KeyEvent) {
 pub fn steer(event: KeyEvent) {
   if is_shortcut(event) { return }
   match event.key {
+    "ArrowLeft" if event.shift => player.nudge(outward: -1)
+    "ArrowRight" if event.shift => player.nudge(outward: 1)
+    "ArrowUp" if event.shift => player.nudge(tighter: 1)
+    "ArrowDown" if event.shift => player.nudge(tighter: -1)
     "ArrowLeft" => player.step_slide(:inward)
     "ArrowRight" => player.step_slide(:outward)
     "ArrowUp" => player.step_lips(1)
