@@ -160,3 +160,28 @@ test "a phrase that was cleared is still empty after a reload" {
   tab.reload()
   expect tab.value("Phrase") == ""
 }
+
+test "a phrase that has only just been typed survives a reload" {
+  tab = open_tab("/")
+  tab.type("Phrase", "F3 G3 A3")
+  tab.reload()
+  expect tab.value("Phrase") == "F3 G3 A3"
+}
+
+test "Back returns to a phrase that an example replaced" {
+  tab = open_tab("/")
+  tab.type("Phrase", "F3 G3 A3")
+  wait(1s)
+  tab.click("Taps")
+  wait(1s)
+  tab.back()
+  expect tab.value("Phrase") == "F3 G3 A3" and text(tab, ".score .note small") == "F3 | G3 | A3"
+}
+
+// Hosts refuse a request of over 8 or 16 KB, and then a reload shows an error for the page.
+test "a long phrase doesn't lengthen what a reload asks of the host" {
+  tab = open_tab("/?phrase=F3")
+  tab.paste("Phrase", "—".repeat(1998))
+  wait(1s)
+  expect tab.address().cut('#').0.size <= "/?".size
+}
