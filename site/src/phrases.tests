@@ -185,3 +185,29 @@ test "a long phrase doesn't lengthen what a reload asks of the host" {
   wait(1s)
   expect tab.address().cut('#').0.size <= "/?".size
 }
+
+type Edit = write(Text) | press(Example) | press_by_key(Example) | pause | reload
+
+test "whatever is done to it, the phrase survives a reload, and Back undoes an example" (
+  edits: [Edit; 6],
+) {
+  tab = open_tab("/?phrase=F3")
+  for step in edits {
+    before = tab.value("Phrase")
+    match step {
+      :write(more) => tab.paste("Phrase", "G{more}")
+      :press(example) => tab.click(example.title)
+      :press_by_key(example) => tab.press_in(example.title, "enter")
+      :pause => wait(1s)
+      :reload => tab.reload()
+    }
+
+    if step is :pause | :reload { expect tab.value("Phrase") == before }
+    if step is :press(example) | :press_by_key(example) and example.text != before {
+      tab.back()
+      expect tab.value("Phrase") == before
+      tab.forward()
+      expect tab.value("Phrase") == example.text
+    }
+  }
+}
