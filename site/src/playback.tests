@@ -37,10 +37,11 @@ test "the speed can be changed in the middle of a phrase" {
 
 test "stopping, editing the phrase or leaving the tab ends a performance" {
   tab = playing("C3 - - - - - - -")
-  match each(0..4) {
+  match each(0..5) {
     0 => tab.click("Stop")
     1 => tab.type("Phrase", "")
     2 => tab.click("Taps")
+    3 => tab.back()
     else => {
       tab.hide()
       tab.show()

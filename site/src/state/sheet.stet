@@ -12,21 +12,21 @@ pub table Example | title: Str     | text: Str {
   taps            | "Taps"         | "F3 F3 Bb3 - - . F3 Bb3 D4 - - . Bb3 D4 F4 - - D4 Bb3 F3 - -"
 }
 
-pub var text: Text = router.query("phrase") else Example.blues.text
+// The address is the phrase's only home, so it survives a reload and can be sent as a link. It's in
+// the fragment, since a host refuses a long query, but a link may have it in either.
+pub live text: Text =
+  router.fragment().strip_prefix("phrase=") else router.query("phrase") else Example.blues.text
+
 pub live typed = phrase.read(@text)
 pub live planned = score.plan(@typed.notes) else panic("a phrase only keeps playable notes")
 
-pub fn write(new_text: Str) {
+// For Back, a run of typing is one step, and each example is another.
+pub fn write(new_text: Str) { router.step("?#phrase={new_text}", name: "typing") }
+
+pub fn choose(example: Example) { router.step("?#phrase={example.text}") }
+
+task stop_when_changed {
+  restart on @text
+
   player.stop_performing()
-  @text = new_text
-  save_in_address()
-}
-
-// The phrase survives a reload, and can be sent as a link. This waits for a pause in the typing,
-// since a browser limits how often the address may change.
-action save_in_address() {
-  restart if running
-
-  await sleep(400ms)
-  router.replace("?phrase={@text}")
 }

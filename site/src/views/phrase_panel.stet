@@ -17,7 +17,7 @@ pub view PhrasePanel() {
         <button
           class="small"
           aria-pressed={sheet.text == example.text}
-          on.click={sheet.write(example.text)}
+          on.click={sheet.choose(example)}
         >
           {example.title}
         </button>
@@ -102,7 +102,10 @@ fn centimeters(millimeters: Int) -> Text { "{((millimeters + 5) / 10).with_comma
 view Summary(planned: Score) {
   <dl class="summary">
     <div><dt>"least arm travel"</dt><dd class="best">{centimeters(planned.travel)}</dd></div>
-    <div tabindex="0" data-tip="The travel if every note is played as near to first position as it can be">
+    <div
+      tabindex="0"
+      data-tip="The travel if every note is played as near to first position as it can be"
+    >
       <dt>"beginner's way"</dt>
       <dd>{centimeters(planned.travel_by_habit)}</dd>
     </div>
