@@ -1,3 +1,4 @@
+import random
 import test_tabs { BrowserTab, css, open_tab, wait }
 import ./helpers { QuietSpeaker, dot, is_blowing, middle, point_at_dot, text }
 import ./sound/speaker { Speaker }
@@ -188,11 +189,23 @@ test "a long phrase doesn't lengthen what a reload asks of the host" {
 
 type Edit = write(Text) | press(Example) | press_by_key(Example) | pause | reload
 
-test "whatever is done to it, the phrase survives a reload, and Back undoes an example" (
-  edits: [Edit; 6],
-) {
+fn any_edit(edit rng: random.Rng) -> Edit {
+  awkward: List<Text> = ["#3 ", "♭\n", "+", " %41", "&phrase=", "?😀"]
+  match rng.below(7) {
+    0..=2 => :write(awkward[rng.below(awkward.size)])
+    3 => :press(Example.all[rng.below(Example.all.size)])
+    4 => :press_by_key(Example.all[rng.below(Example.all.size)])
+    5 => :pause
+    else => :reload
+  }
+}
+
+test "whatever is done to it, the phrase survives a reload, and Back undoes an example" {
+  set_time_limit(120s)
+  var rng = random.new(each(1, 2))
   tab = open_tab("/?phrase=F3")
-  for step in edits {
+  for _ in 0..40 {
+    step = any_edit(edit rng)
     before = tab.value("Phrase")
     match step {
       :write(more) => tab.paste("Phrase", "G{more}")
