@@ -105,6 +105,13 @@ test "mistakes are explained, and the rest of the phrase is still planned" {
   expect text(tab, ".score .note small") == "B♭2 | F3"
 }
 
+test "a long paste isn't cut off, or read as another note" {
+  tab = open_tab("/?phrase=")
+  long = "F3 {"- ".repeat(998)}Bb2"
+  tab.paste("Phrase", long)
+  expect text(tab, ".score .note small") == "F3 | B♭2" and tab.value("Phrase") == long
+}
+
 test "an empty field invites a phrase, and every example fills it without a mistake" {
   tab = open_tab("/")
   tab.type("Phrase", "")
