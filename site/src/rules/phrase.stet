@@ -5,6 +5,9 @@ import ./spots
 // The first note needs something to be near, if it has no octave. This is F3.
 const middle_of_range = 53
 
+// The page takes about a second to draw this many, and a link could hold any number.
+pub const most_notes = 1000
+
 const letters = "CDEFGAB"
 const semitones_above_c = [0, 2, 4, 5, 7, 9, 11]
 
@@ -54,6 +57,8 @@ pub type Phrase {
   pub readonly mistakes: List<Mistake> = [],
 }
   claim every written in @notes { spots.is_playable(written.note) }
+  // Wherever its text came from, it's never too much to plan and draw.
+  claim @notes.size + @mistakes.size <= most_notes
 
 pub fn read(text: Str) -> Phrase {
   // The text can come from a link, and a panic here would blank the page.
