@@ -55,6 +55,7 @@ pub data Mistake { key word: Text, fault: Fault }
 pub type Phrase {
   pub readonly notes: List<Written> = [],
   pub readonly mistakes: List<Mistake> = [],
+  pub readonly is_cut_short: Bool = false,
 }
   claim every written in @notes { spots.is_playable(written.note) }
   // Wherever its text came from, it's never too much to plan and draw.
@@ -64,12 +65,20 @@ pub fn read(text: Str) -> Phrase {
   // The text can come from a link, and a panic here would blank the page.
   claim never panics
 
-  var phrase = Phrase {}
+  var phrase = Phrase {}, notes_tried = 0
   for at, word in words(text) {
     // A word adds at most one beat, so the counts can't overflow.
     invariant every written in phrase.notes { written.beats + written.rests <= at }
+    invariant phrase.notes.size + phrase.mistakes.size <= notes_tried
 
-    if word is "-" | "." { phrase.add_beat(word == ".") } else { phrase.add_note(word) }
+    if word is "-" | "." {
+      phrase.add_beat(word == ".")
+    } else if notes_tried < most_notes {
+      phrase.add_note(word)
+      notes_tried += 1
+    } else {
+      return Phrase { ..phrase, is_cut_short: true }
+    }
   }
 
   phrase
@@ -103,6 +112,8 @@ fn Phrase.add_beat(edit self, is_rest: Bool) {
 }
 
 fn Phrase.add_note(edit self, word: Str) {
+  proved require @notes.size + @mistakes.size < most_notes
+
   written = read_note(word, @notes.last()?.note else middle_of_range) catch fault {
     if not @mistakes.any(mistake => mistake.word == word) {
       @mistakes.push(Mistake { word, fault })

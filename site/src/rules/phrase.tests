@@ -60,6 +60,17 @@ test "each mistake is reported once, and the rest of the phrase is kept" {
   }
 }
 
+test "a thousand notes are read with their holds, and any more are said to be left out" {
+  full = "F ".repeat(999) + "G - ."
+  expect not read(full).is_cut_short and read("{full} A").is_cut_short
+  for text in [full, "{full} A - -"] {
+    expect rhythm(text).size == 1000 and rhythm(text).last() == (2, 1)
+  }
+
+  // A mistake counts as a note, even if it's a repeat.
+  expect read("H ".repeat(1000) + "F").is_cut_short
+}
+
 test "whatever is typed, every note that's kept can be played" (text: Text, picks: List<u8>) {
   pieces: List<Text> = ["C", "e", "B", "b", "#", "♭", "0", "2", "9", " ", " ", "-", ".", text]
   for written in read(picks.map(pick => pieces[pick % pieces.size]).join("")).notes {

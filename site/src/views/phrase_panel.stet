@@ -24,7 +24,7 @@ pub view PhrasePanel() {
       }
     </div>
     <PhraseField/>
-    <Mistakes mistakes={sheet.typed.mistakes}/>
+    <Mistakes mistakes={sheet.typed.mistakes} is_cut_short={sheet.typed.is_cut_short}/>
     <Transport/>
     if sheet.planned.entries.is_empty() {
       <p class="invitation">"Type a few notes to see where the slide should go."</p>
@@ -40,7 +40,6 @@ view PhraseField() {
     <textarea
       aria-label="Phrase"
       aria-describedby="phrase-hint"
-      maxlength="2000"
       spellcheck="false"
       autocapitalize="off"
       autocomplete="off"
@@ -82,7 +81,7 @@ view Transport() {
   </div>
 }
 
-view Mistakes(mistakes: [Mistake]) {
+view Mistakes(mistakes: [Mistake], is_cut_short: Bool) {
   shown = min(mistakes.size, most_mistakes_shown)
 
   <div class="mistakes" role="status">
@@ -93,6 +92,10 @@ view Mistakes(mistakes: [Mistake]) {
       <p>
         "The score also leaves out {(mistakes.size - shown).with_noun("other word", "other words")}."
       </p>
+    }
+    if is_cut_short {
+      most = phrase.most_notes.with_commas()
+      <p>"Only the first {most} notes are read, so the score leaves out the rest."</p>
     }
   </div>
 }
