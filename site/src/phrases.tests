@@ -105,6 +105,15 @@ test "mistakes are explained, and the rest of the phrase is still planned" {
   expect text(tab, ".score .note small") == "B♭2 | F3"
 }
 
+test "a word that's left out for two reasons is given both" {
+  tab = open_tab("/")
+  tab.type("Phrase", "E2 Eb D5 Eb")
+  expect tab.texts(css(".mistakes p")) == [
+    "Eb falls in the gap between the first two rungs, where the slide can't reach.",
+    "Eb is above D5, the top of this chart.",
+  ]
+}
+
 test "a long paste isn't cut off, or read as another note" {
   tab = open_tab("/?phrase=")
   long = "F3 {"- ".repeat(998)}Bb2"
