@@ -111,8 +111,24 @@ fn Phrase.add_beat(edit self, is_rest: Bool) {
   if is_rest or last.rests > 0 { last.rests += 1 } else { last.beats += 1 }
 }
 
+spec fn is_true_of(fault: Fault, spelling: Spelling?) -> Bool {
+  spelled = spelling else return fault == :not_a_note
+  match fault {
+    :not_a_note => false
+    :too_low => spelled.number() < 28
+    :in_the_gap => 34 < spelled.number() < 40
+    :too_high => spelled.number() > 74
+  }
+}
+
 fn Phrase.add_note(edit self, word: Str) {
+  spec spelling = spell(word, (old @notes).last()?.note else middle_of_range)
+
   proved require @notes.size + @mistakes.size < most_notes
+
+  // A word is either kept, or listed with a reason that's true of it at this place in the phrase.
+  claim @notes.size == old @notes.size + 1
+    or any mistake in @mistakes { mistake.word == word and is_true_of(mistake.fault, spelling) }
 
   written = read_note(word, @notes.last()?.note else middle_of_range) catch fault {
     if not @mistakes.any(mistake => mistake.word == word) {
