@@ -49,7 +49,7 @@ pub table Fault | explanation: Str {
   too_high      | "is above D5, the top of this chart."
 }
 
-pub data Mistake { key word: Text, fault: Fault }
+pub data Mistake { word: Text, fault: Fault }
 
 // A word that's a mistake is left out, so that the rest can still be played.
 pub type Phrase {
@@ -131,10 +131,8 @@ fn Phrase.add_note(edit self, word: Str) {
     or any mistake in @mistakes { mistake.word == word and is_true_of(mistake.fault, spelling) }
 
   written = read_note(word, @notes.last()?.note else middle_of_range) catch fault {
-    if not @mistakes.any(mistake => mistake.word == word) {
-      @mistakes.push(Mistake { word, fault })
-    }
-
+    mistake = Mistake { word, fault }
+    if not @mistakes.has(mistake) { @mistakes.push(mistake) }
     return
   }
 

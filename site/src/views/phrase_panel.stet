@@ -85,7 +85,7 @@ view Mistakes(mistakes: [Mistake], is_cut_short: Bool) {
   shown = min(mistakes.size, most_mistakes_shown)
 
   <div class="mistakes" role="status">
-    for mistake in mistakes[..shown] {
+    for i, mistake in mistakes[..shown] key i {
       <p><b>{mistake.word}</b>" {mistake.fault.explanation}"</p>
     }
     if mistakes.size > shown {
