@@ -147,6 +147,16 @@ test "Space types in the field and presses a button, until the pointer is back o
   expect is_blowing(tab) and tab.value("Phrase") == "F3 "
 }
 
+test "a selection that's dragged too far, onto the chart, can still be typed over" {
+  tab = open_tab("/?phrase=F3")
+  tab.point_at("Phrase", 4.0, 20.0)
+  tab.pointer_down()
+  point_at_dot(tab, 10, 7)
+  tab.pointer_up()
+  tab.press("g")
+  expect tab.value("Phrase") == "g"
+}
+
 fn is_midway(at: (F64, F64), a: (F64, F64), b: (F64, F64)) -> Bool {
   helpers.is_near(at, ((a.0 + b.0) / 2.0, (a.1 + b.1) / 2.0))
 }
