@@ -157,6 +157,19 @@ test "a selection that's dragged too far, onto the chart, can still be typed ove
   expect tab.value("Phrase") == "g"
 }
 
+test "a drag leaves the keys with the control that it began on, until the chart is pressed" {
+  control = each("Phrase", "Speed", "Breath")
+  tab = open_tab("/?phrase=F3")
+  tab.hover(control)
+  tab.pointer_down()
+  point_at_dot(tab, 10, 7)
+  tab.pointer_up()
+  expect tab.is_focused(control)
+
+  tab.finger_down(css("#chart"), 100.0, 100.0)
+  expect tab.is_focused(css("#chart"))
+}
+
 fn is_midway(at: (F64, F64), a: (F64, F64), b: (F64, F64)) -> Bool {
   helpers.is_near(at, ((a.0 + b.0) / 2.0, (a.1 + b.1) / 2.0))
 }
