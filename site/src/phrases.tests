@@ -157,14 +157,15 @@ test "a selection that's dragged too far, onto the chart, can still be typed ove
   expect tab.value("Phrase") == "g"
 }
 
-test "a drag leaves the keys with the control that it began on, until the chart is pressed" {
+test "a control keeps the keys during its drag, and the field does until the chart is pressed" {
   control = each("Phrase", "Speed", "Breath")
   tab = open_tab("/?phrase=F3")
   tab.hover(control)
   tab.pointer_down()
   point_at_dot(tab, 10, 7)
-  tab.pointer_up()
   expect tab.is_focused(control)
+  tab.pointer_up()
+  expect tab.is_focused(if control == "Phrase" { "Phrase" } else { css("#chart") })
 
   tab.finger_down(css("#chart"), 100.0, 100.0)
   expect tab.is_focused(css("#chart"))

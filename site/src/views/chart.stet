@@ -19,6 +19,11 @@ fn hand_of(event: PointerEvent) -> Hand {
 // Someone who comes back from typing a phrase expects Space to blow, and not to type.
 fn take_keys() { document.element("div#chart").focus(prevent_scroll: true) }
 
+fn press(event: PointerEvent) {
+  take_keys()
+  if event.button == 0 { player.press_at(hand_of(event), event.id) }
+}
+
 pub view Chart() {
   <div
     id="chart"
@@ -27,8 +32,9 @@ pub view Chart() {
     aria-label="Trombone. Space blows, left and right move the slide, and up and down change the harmonic. With Shift, they nudge."
     class.blowing={player.trombone.is_blowing}
     on.keydown={keys.steer(event)}
-    on.pointerenter={take_keys()}
-    on.pointerdown={if event.button == 0 { player.press_at(hand_of(event), event.id) }}
+    // A pointer that arrives with its button down is still selecting text.
+    on.pointerenter={if event.pressure == 0.0 { take_keys() }}
+    on.pointerdown={press(event)}
     on.pointermove={player.point_at(hand_of(event), event.id)}
     on.pointerup={player.end_breath(:pointer(event.id))}
     on.pointercancel={player.end_breath(:pointer(event.id))}
