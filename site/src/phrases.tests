@@ -147,6 +147,22 @@ test "Space types in the field and presses a button, until the pointer is back o
   expect is_blowing(tab) and tab.value("Phrase") == "F3 "
 }
 
+test "typing goes on when the mouse drifts onto the chart, until Escape is pressed" {
+  tab = open_tab("/")
+  tab.type("Phrase", "F3 G3")
+  point_at_dot(tab, 3, 1)
+  for key in ["space", "A", "3"] {
+    tab.key_down(key)
+    expect not is_blowing(tab)
+    tab.key_up(key)
+  }
+
+  expect tab.value("Phrase") == "F3 G3 A3"
+  tab.press("escape")
+  tab.key_down("space")
+  expect is_blowing(tab) and tab.value("Phrase") == "F3 G3 A3"
+}
+
 test "a selection that's dragged too far, onto the chart, can still be typed over" {
   tab = open_tab("/?phrase=F3")
   tab.point_at("Phrase", 4.0, 20.0)
