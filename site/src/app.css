@@ -24,6 +24,9 @@ h1 { margin: 0; color: var(--brass); font-size: 1.9rem; line-height: 1.2; }
 h1 i { color: var(--quiet); font-weight: 400; }
 header p { margin: 0; }
 header small { display: block; color: var(--quiet); font-size: 0.75rem; }
+.with-keys { display: grid; }
+.with-keys span { grid-area: 1 / 1; }
+.unsaid { visibility: hidden; }
 .with-touch { display: none; }
 kbd { border-color: var(--brass); color: var(--brass); font-size: 0.9em; }
 

@@ -22,10 +22,7 @@ view Page() {
     <section class="stage" aria-label="The trombone" on.keydown={keys.breathe(event)}>
       <header>
         <h1>"Lips " <i>"and"</i> " Slide"</h1>
-        <p class="with-keys">
-          "Hold " <kbd>"Space"</kbd> " or press the chart to blow, then move."
-          <small>"The arrow keys step from note to note, or nudge with Shift."</small>
-        </p>
+        <KeysHint/>
         <p class="with-touch">"Touch the chart to blow, then slide your finger."</p>
         <label class="force">
           "Breath"
@@ -53,6 +50,20 @@ view Page() {
     <PhrasePanel/>
     <tooltips.Tooltips/>
   </main>
+}
+
+// Both hints always take their room, so that a change between them can't move the chart.
+view KeysHint() {
+  <p class="with-keys">
+    <span class.unsaid={keys.is_typing}>
+      "Hold " <kbd>"Space"</kbd> " or press the chart to blow, then move."
+      <small>"The arrow keys step from note to note, or nudge with Shift."</small>
+    </span>
+    <span class.unsaid={not keys.is_typing}>
+      "Press " <kbd>"Escape"</kbd> " or the chart to get back to playing."
+      <small>"Until then, the keys type in the phrase."</small>
+    </span>
+  </p>
 }
 
 view SoundNotice() {

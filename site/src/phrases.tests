@@ -132,7 +132,7 @@ test "an empty field invites a phrase, and every example fills it without a mist
   }
 }
 
-test "Space types in the field and presses a button, until the pointer is back on the chart" {
+test "Space types in the field and presses a button, until the chart is pressed" {
   tab = open_tab("/")
   tab.press_in("Taps", "space")
   expect tab.value("Phrase") == Example.taps.text
@@ -143,8 +143,18 @@ test "Space types in the field and presses a button, until the pointer is back o
   tab.key_up("space")
 
   point_at_dot(tab, 3, 1)
+  tab.pointer_down()
+  tab.pointer_up()
   tab.key_down("space")
   expect is_blowing(tab) and tab.value("Phrase") == "F3 "
+}
+
+test "after a button, hovering over the chart is enough for Space to blow" {
+  tab = open_tab("/")
+  tab.click("Taps")
+  point_at_dot(tab, 3, 1)
+  tab.key_down("space")
+  expect is_blowing(tab)
 }
 
 test "typing goes on when the mouse drifts onto the chart, until Escape is pressed" {

@@ -1,7 +1,7 @@
 // The phrase field, the other controls and the chart all share the one keyboard.
 import random
-import test_tabs { BrowserTab, css, open_tab, wait }
-import ./helpers { QuietSpeaker, is_blowing, point_at_dot }
+import test_tabs { BoundingBox, BrowserTab, css, open_tab, wait }
+import ./helpers { QuietSpeaker, is_blowing, point_at_dot, text }
 import ./sound/speaker { Speaker }
 
 with test_tabs, Speaker = QuietSpeaker {}
@@ -60,6 +60,7 @@ test "wherever the mouse hovers, the field keeps the keys until they're given aw
     // Half of the steps start from the field, since that's where typing can be lost.
     if rng.below(2) == 0 { holder = act(tab, :go_to_field, holder) }
     holder = act(tab, Step.all[rng.below(Step.all.size)], holder)
+    expect text(tab, ".with-keys kbd") == if holder == :field { "Escape" } else { "Space" }
     if holder == :control { continue }
 
     before = tab.value("Phrase")
@@ -68,4 +69,42 @@ test "wherever the mouse hovers, the field keeps the keys until they're given aw
     tab.key_up("space")
     expect tab.value("Phrase") == if holder == :field { "{before} " } else { before }
   }
+}
+
+// It's measured from the stage, since going to the field can scroll the page.
+fn place_of_chart(tab: BrowserTab) -> BoundingBox {
+  box = tab.bounding_box(css("#chart"))
+  BoundingBox { ..box, y: box.y - tab.bounding_box(css(".stage")).y }
+}
+
+test "while the field has the keys, the hint says how to get back, and the chart stays put" {
+  tab = open_tab("/")
+  for width in [320, 390, 640, 844, 1060, 1280] {
+    tab.resize(width, 800)
+    tab.press_in("Phrase", "escape")
+    playing = place_of_chart(tab)
+    expect text(tab, ".with-keys").starts_with("Hold Space")
+
+    tab.focus("Phrase")
+    expect text(tab, ".with-keys").starts_with("Press Escape or the chart to get back to playing.")
+    expect place_of_chart(tab) == playing
+  }
+}
+
+test "the field keeps the keys while another window is in front" {
+  tab = open_tab("/")
+  tab.type("Phrase", "F3")
+  tab.fire_event("Phrase", "blur")
+  point_at_dot(tab, 3, 1)
+  expect tab.is_focused("Phrase")
+}
+
+test "Escape leaves the field even while a tooltip is open" {
+  tab = open_tab("/")
+  tab.focus("Phrase")
+  tab.hover(css(".summary [data-tip]"))
+  wait(400ms)
+  expect tab.is_visible(css("[role=tooltip]"))
+  tab.press("escape")
+  expect tab.is_focused(css("#chart"))
 }

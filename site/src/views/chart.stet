@@ -1,5 +1,4 @@
 // The chart of curved ladders, which is also the surface that the horn is played on.
-import browser
 import ../rules/horn { Hand, Horn }
 import ../rules/layout { Point }
 import ../rules/notes
@@ -16,11 +15,14 @@ fn hand_of(event: PointerEvent) -> Hand {
   layout.hand_at(Point { x: 100.0 * event.x / event.width, y: 100.0 * event.y / event.height })
 }
 
-// Someone who comes back from typing a phrase expects Space to blow, and not to type.
-fn take_keys() { document.element("div#chart").focus(prevent_scroll: true) }
+// Someone who comes back from a button or a slider expects Space to blow. But a mouse can drift
+// here while they type, and one that arrives with its button down is in the middle of a drag.
+fn arrive(event: PointerEvent) {
+  if not keys.is_typing and event.pressure == 0.0 { keys.give_to_chart() }
+}
 
 fn press(event: PointerEvent) {
-  take_keys()
+  keys.give_to_chart()
   if event.button == 0 { player.press_at(hand_of(event), event.id) }
 }
 
@@ -32,8 +34,7 @@ pub view Chart() {
     aria-label="Trombone. Space blows, left and right move the slide, and up and down change the harmonic. With Shift, they nudge."
     class.blowing={player.trombone.is_blowing}
     on.keydown={keys.steer(event)}
-    // A pointer that arrives with its button down is still selecting text.
-    on.pointerenter={if event.pressure == 0.0 { take_keys() }}
+    on.pointerenter={arrive(event)}
     on.pointerdown={press(event)}
     on.pointermove={player.point_at(hand_of(event), event.id)}
     on.pointerup={player.end_breath(:pointer(event.id))}

@@ -1,5 +1,21 @@
-// Playing the horn from the keyboard.
+// Playing the horn from the keyboard, which it shares with the phrase field.
+import browser
 import ../state/player
+
+// Whether the phrase field has the keys.
+pub var is_typing = false
+
+// Going to another window blurs the field too, but it keeps the keys for the return.
+pub fn notice_focus() { @is_typing = document.active_element?.id == "phrase" }
+
+pub fn give_to_chart() { document.element("div#chart").focus(prevent_scroll: true) }
+
+fn leave_field_at_escape(event: KeyboardEvent) {
+  if @is_typing and event.key == "Escape" and not event.is_composing { give_to_chart() }
+}
+
+// This listens ahead of the tooltips, since one that's open keeps Escape from the field.
+task hear_escape { window.on_keydown(event => leave_field_at_escape(event), capture: true) }
 
 pub fn play(event: KeyEvent) {
   breathe(event)

@@ -5,6 +5,7 @@ import ../rules/phrase { Mistake }
 import ../rules/score { Score }
 import ../state/player
 import ../state/sheet { Example }
+import ./keys
 import ./score_list { ScoreList }
 
 const most_mistakes_shown = 3
@@ -38,6 +39,7 @@ pub view PhrasePanel() {
 view PhraseField() {
   <div>
     <textarea
+      id="phrase"
       aria-label="Phrase"
       aria-describedby="phrase-hint"
       spellcheck="false"
@@ -45,6 +47,8 @@ view PhraseField() {
       autocomplete="off"
       value={sheet.text}
       on.input={sheet.write(value)}
+      on.focus={keys.notice_focus()}
+      on.blur={keys.notice_focus()}
     ></textarea>
     <small id="phrase-hint">"Write notes like Bb2 or F#3. A dash holds and a dot rests."</small>
   </div>
