@@ -105,6 +105,25 @@ test "mistakes are explained, and the rest of the phrase is still planned" {
   expect text(tab, ".score .note small") == "B♭2 | F3"
 }
 
+test "a mistake and its holds are rests, and nothing smears across them" {
+  tab = open_tab("/")
+  tab.type("Phrase", "F3 C2 - - - G3")
+  expect text(tab, ".score .note b, .score .note small, .score .rest") == "6 | F3 | rest | 4 | G3"
+  expect tab.count(css(".join, .smear-line, .route-smear, .hollow")) == 0
+  expect text(tab, ".summary dd") == "21 cm | 28 cm | 0"
+  expect text(tab, ".mistakes b") == "C2"
+}
+
+test "a mistake before the first note takes no time, and a repeated one is explained once" {
+  tab = open_tab("/")
+  tab.type("Phrase", "C2 - F3 G3 la la A")
+  expect text(tab, ".score .note b, .score .note small, .score .rest")
+    == "6 | F3 | 4 | G3 | rest | 2 | A3"
+  expect tab.count(css(".join")) == 1 and tab.is_visible(in_entry(1, ".smear"))
+  expect text(tab, ".summary dd") == "41 cm | 47 cm | 1"
+  expect text(tab, ".mistakes b") == "C2 | la"
+}
+
 test "a word that's left out for two reasons is given both" {
   tab = open_tab("/")
   tab.type("Phrase", "E2 Eb D5 Eb")

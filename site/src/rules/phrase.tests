@@ -52,6 +52,12 @@ test "a dash holds and a dot rests" {
   expect rhythm("F3— G3…") == [(3, 0), (1, 3)]
 }
 
+test "a mistake is a beat of rest, and so is each dash or dot after it" {
+  expect rhythm("F3 C2 - - - G3") == [(1, 4), (1, 0)]
+  expect rhythm("C2 - F3 G3 la la A") == [(1, 0), (1, 2), (1, 0)]
+  expect rhythm("F3 - H . -") == [(2, 3)]
+}
+
 test "each mistake is reported once, and the rest of the phrase is kept" {
   expect faults("H3 Eb1 C2 Eb5 H3") == [:not_a_note, :too_low, :in_the_gap, :too_high]
   expect names("E1 H3 D5") == "E1 D5"

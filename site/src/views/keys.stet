@@ -15,7 +15,9 @@ fn leave_field_at_escape(event: KeyboardEvent) {
 }
 
 // This listens ahead of the tooltips, since one that's open keeps Escape from the field.
-task hear_escape { window.on_keydown(event => leave_field_at_escape(event), capture: true) }
+task hear_escape {
+  window.on_keydown(event => leave_field_at_escape(event), capture: true)
+}
 
 pub fn play(event: KeyEvent) {
   breathe(event)
