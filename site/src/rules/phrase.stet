@@ -1,9 +1,10 @@
 // Reads a typed phrase, such as "Bb2 F3 - | G . Bb". Each note, hold or rest is one beat.
+import ./beats { beats_of, is_timed, with_word }
 import ./notes { Note }
 import ./spots
 
 // The first note needs something to be near, if it has no octave. This is F3.
-const middle_of_range = 53
+pub const middle_of_range = 53
 
 // The page takes about a second to draw this many, and a link could hold any number.
 pub const most_notes = 1000
@@ -27,7 +28,7 @@ pub data Spelling { letter: Letter, accidental: Accidental, octave: Octave }
 
 pub fn Spelling.name(self) -> Text { "{Char(letters[@letter])}{@accidental.sign}{@octave}" }
 
-fn Spelling.number(self) -> Int {
+pub fn Spelling.number(self) -> Int {
   12 * (@octave + 1) + semitones_above_c[@letter] + @accidental.shift
 }
 
@@ -61,16 +62,34 @@ pub type Phrase {
   // Wherever its text came from, it's never too much to plan and draw.
   claim @notes.size + @mistakes.size <= most_notes
 
+spec fn note_count(typed: [Text]) -> Int { typed.count(word => word is not "-" | ".") }
+
 pub fn read(text: Str) -> Phrase {
+  spec typed = words(text)
+
   // The text can come from a link, and a panic here would blank the page.
   claim never panics
+
+  // Each word has its beat, up to the one that would be a note too many.
+  claim result.is_cut_short == (note_count(typed) > most_notes)
+  claim result.is_cut_short or is_timed(beats_of(result.notes), typed)
+  claim if result.is_cut_short {
+    any end in 0..typed.size {
+      note_count(typed[..end]) == most_notes
+        and typed[end] is not "-" | "."
+        and is_timed(beats_of(result.notes), typed[..end])
+    }
+  }
 
   var phrase = Phrase {}, notes_tried = 0
   for at, word in words(text) {
     // A word adds at most one beat, so the counts can't overflow.
     invariant every written in phrase.notes { written.beats + written.rests <= at }
-    invariant phrase.notes.size + phrase.mistakes.size <= notes_tried
+    invariant phrase.notes.size + phrase.mistakes.size <= notes_tried <= most_notes
+    invariant notes_tried == note_count(typed[..at]) and not phrase.is_cut_short
+    invariant is_timed(beats_of(phrase.notes), typed[..at])
 
+    proof beats.stays_timed(beats_of(phrase.notes), typed, at)
     if word is "-" | "." {
       phrase.add_beat(word == ".")
     } else if notes_tried < most_notes {
@@ -106,9 +125,12 @@ fn words(text: Str) -> List<Text> {
 
 // A hold lengthens whatever came just before it, whether that's a note or a rest.
 fn Phrase.add_beat(edit self, is_rest: Bool) {
+  claim beats_of(@notes) == with_word(beats_of(old @notes), if is_rest { "." } else { "-" })
+
   if @notes.is_empty() { return }
   edit last = @notes[@notes.size - 1]
   if is_rest or last.rests > 0 { last.rests += 1 } else { last.beats += 1 }
+  prove @notes[..@notes.size - 1] == (old @notes)[..@notes.size - 1]
 }
 
 spec fn is_true_of(fault: Fault, spelling: Spelling?) -> Bool {
@@ -124,11 +146,13 @@ spec fn is_true_of(fault: Fault, spelling: Spelling?) -> Bool {
 fn Phrase.add_note(edit self, word: Str) {
   spec spelling = spell(word, (old @notes).last()?.note else middle_of_range)
 
-  proved require @notes.size + @mistakes.size < most_notes
+  proved require @notes.size + @mistakes.size < most_notes and word != "-"
 
   // A word is either kept, or listed with a reason that's true of it at this place in the phrase.
   claim @notes.size == old @notes.size + 1
     or any mistake in @mistakes { mistake.word == word and is_true_of(mistake.fault, spelling) }
+
+  claim beats_of(@notes) == with_word(beats_of(old @notes), word)
 
   written = read_note(word, @notes.last()?.note else middle_of_range) catch fault {
     mistake = Mistake { word, fault }
@@ -152,7 +176,7 @@ fn read_note(word: Str, near: Note) -> Written {
   Written { spelling, note: number }
 }
 
-fn spell(word: Str, near: Note) -> Spelling? {
+pub fn spell(word: Str, near: Note) -> Spelling? {
   capitals = word.upper_ascii()
   letter = try letters.find(try capitals.bytes.first())
   after_letter = capitals[1..].replace("♭", "B").replace("♯", "#")
