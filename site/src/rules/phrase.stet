@@ -1,4 +1,4 @@
-// Reads a typed phrase, such as "Bb2 F3 - | G . Bb". Each note, hold or rest is one beat.
+// Reads a typed phrase, such as "Bb2 F3 - | G . Bb". Each note, mistake, hold or rest is one beat.
 import ./beats { beats_of, is_timed, with_word }
 import ./notes { Note }
 import ./spots
@@ -52,7 +52,7 @@ pub table Fault | explanation: Str {
 
 pub data Mistake { word: Text, fault: Fault }
 
-// A word that's a mistake is left out, so that the rest can still be played.
+// A word that's a mistake becomes a beat of rest, so that the others can still be played in time.
 pub type Phrase {
   pub readonly notes: List<Written> = [],
   pub readonly mistakes: List<Mistake> = [],
@@ -157,6 +157,7 @@ fn Phrase.add_note(edit self, word: Str) {
   written = read_note(word, @notes.last()?.note else middle_of_range) catch fault {
     mistake = Mistake { word, fault }
     if not @mistakes.has(mistake) { @mistakes.push(mistake) }
+    @add_beat(is_rest: true)
     return
   }
 
