@@ -133,6 +133,14 @@ test "a word that's left out for two reasons is given both" {
   ]
 }
 
+test "text from a web page or a phone keeps its notes and its holds" {
+  tab = open_tab("/?phrase=")
+  tab.paste("Phrase", "F3\u{a0}G3")
+  expect text(tab, ".score .note small") == "F3 | G3" and tab.count(css(".hollow")) == 0
+  tab.type("Phrase", "F3 – G3")
+  expect tab.count(in_entry(1, ".hollow")) == 1 and tab.is_visible(in_entry(1, ".smear"))
+}
+
 test "a long paste isn't cut off, or read as another note" {
   tab = open_tab("/?phrase=")
   long = "F3 {"- ".repeat(998)}Bb2"

@@ -52,6 +52,79 @@ test "a dash holds and a dot rests" {
   expect rhythm("F3— G3…") == [(3, 0), (1, 3)]
 }
 
+test "a no-break space separates words, and a phone's dash is a hold" {
+  expect rhythm("F3\u{a0}G3") == [(1, 0), (1, 0)]
+  expect rhythm("F3 – G3") == [(2, 0), (1, 0)]
+}
+
+// What a character that ends a word adds to the phrase, or none if it's part of a word. This is
+// kept apart from `respellings`, so that a slip there can't change it too.
+fn meaning(character: Char) -> List<Text>? {
+  match character {
+    ' ' | '\t' | '\n' | '\r' | '\u{c}' | '\u{a0}' | '|' | ',' => some([])
+    '-' | '–' => some(["-"])
+    '—' => some(["-", "-"])
+    '.' => some(["."])
+    '…' => some([".", ".", "."])
+    else => none
+  }
+}
+
+fn words_by_character(text: Str) -> List<Text> {
+  var found = List<Text>(), word = ""
+  for character in "{text} ".chars {
+    if meaning(character) is some(signs) {
+      if not word.is_empty() { found.push(replace(edit word, "")) }
+      found += signs
+    } else {
+      word.push_char(character)
+    }
+  }
+
+  found
+}
+
+test "every character is a space, a hold, a rest or part of its word" {
+  for code in 0..=0x10ffff {
+    character = Char.of(code) else continue
+    text = "F3{character}G3"
+    expect words(text) == words_by_character(text)
+  }
+}
+
+const pieces_of_phrases: List<Text> = [
+  "F3",
+  "Bb",
+  "la",
+  " ",
+  "\n",
+  "\u{a0}",
+  "|",
+  ",",
+  "-",
+  "–",
+  "—",
+  ".",
+  "…",
+]
+
+test "no word or beat is lost, whatever is next to it" {
+  var texts: List<Text> = [""]
+  for _ in 0..4 {
+    texts = texts.flat_map(text => pieces_of_phrases.map(piece => "{text}{piece}"))
+    for text in texts { expect words(text) == words_by_character(text) }
+  }
+
+  long = "{texts.join("")}{"la".repeat(5000)}"
+  expect words(long) == words_by_character(long)
+}
+
+test "no word or beat is lost from any text" (parts: List<(Text, u8)>) {
+  text =
+    parts.map(((part, pick)) => part + pieces_of_phrases[pick % pieces_of_phrases.size]).join("")
+  expect words(text) == words_by_character(text)
+}
+
 test "a mistake is a beat of rest, and so is each dash or dot after it" {
   expect rhythm("F3 C2 - - - G3") == [(1, 4), (1, 0)]
   expect rhythm("C2 - F3 G3 la la A") == [(1, 0), (1, 2), (1, 0)]
