@@ -73,13 +73,23 @@ test "the keyboard can find out what the beginner's way is" {
   expect text(tab, "[role=tooltip]").starts_with("The travel if every note")
 }
 
-test "an accidental applies only to its own note, on the staff as in the phrase" {
+test "an accidental applies only to its own note, and the staff cancels it for the next" {
   tab = open_tab("/")
   tab.type("Phrase", "F#2 F Bb B")
   expect text(tab, ".score .note b") == "5 | 6 | 1 | 7"
-  for i, sign in ["♯", "", "♭", ""] {
+  for i, sign in ["♯", "♮", "♭", "♮"] {
     expect tab.texts(in_entry(i + 1, ".symbol text")).join("") == sign
   }
+}
+
+test "a natural is drawn only where it's needed, and is no part of the note's name" {
+  tab = open_tab("/")
+  tab.type("Phrase", "F#3 F3 F3 F#3 F2 Bb3 C4 . B3 Gb3 F3")
+  for i, sign in ["♯", "♮", "", "♯", "", "♭", "", "♮", "♭", "♮"] {
+    expect tab.texts(in_entry(i + 1, ".symbol text")).join("") == sign
+  }
+
+  expect text(tab, ".score .note small") == "F♯3 | F3 | F3 | F♯3 | F2 | B♭3 | C4 | B3 | G♭3 | F3"
 }
 
 test "the staff puts each note on its own line" {

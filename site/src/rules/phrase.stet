@@ -12,10 +12,10 @@ pub const most_notes = 1000
 const letters = "CDEFGAB"
 const semitones_above_c = [0, 2, 4, 5, 7, 9, 11]
 
-pub table Accidental | shift: Int | sign: Str {
-  flat               | -1         | "♭"
-  natural            | 0          | ""
-  sharp              | 1          | "♯"
+pub table Accidental | shift: Int | in_name: Str | on_staff: Str {
+  flat               | -1         | "♭"          | "♭"
+  natural            | 0          | ""           | "♮"
+  sharp              | 1          | "♯"          | "♯"
 }
 
 type Letter = Int where 0 <= it < 7
@@ -26,7 +26,7 @@ type Octave = Int where 0 <= it <= 9
 // A note as it was written, since F♯ and G♭ are on different lines of the staff.
 pub data Spelling { letter: Letter, accidental: Accidental, octave: Octave }
 
-pub fn Spelling.name(self) -> Text { "{Char(letters[@letter])}{@accidental.sign}{@octave}" }
+pub fn Spelling.name(self) -> Text { "{Char(letters[@letter])}{@accidental.in_name}{@octave}" }
 
 pub fn Spelling.number(self) -> Int {
   12 * (@octave + 1) + semitones_above_c[@letter] + @accidental.shift

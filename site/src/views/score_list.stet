@@ -1,5 +1,6 @@
 // The score: each note on a staff, above its slide position and the mark that leads to the next.
 import icons { Icon }
+import ../rules/notation
 import ../rules/performance
 import ../rules/phrase { Written }
 import ../rules/score { Entry }
@@ -12,12 +13,19 @@ const notes_in_a_row = 5
 
 pub view ScoreList(entries: [Entry]) {
   room = staff.headroom(entries)
+  signs = notation.signs(entries.map(entry => entry.written))
 
   <ol class="score" aria-label="Suggested positions" style.--columns={notes_in_a_row}>
     for i, entry in entries key i {
       next = entries.get(i + 1)?.written
       <li aria-current={player.current_entry == i} style.--hue={hue(entry.spot.harmonic)}>
-        <Staff entry={entry} next={next} room={room} has_clef={i % notes_in_a_row == 0}/>
+        <Staff
+          entry={entry}
+          sign={signs[i]}
+          next={next}
+          room={room}
+          has_clef={i % notes_in_a_row == 0}
+        />
         <div class="marks">
           <PositionMark entry={entry} on.click={player.perform(performance.of_note(entries, i))}/>
           if entry.join is some(join) and next is some(target) {

@@ -1,13 +1,12 @@
-// One note's share of a bass staff. Heights count lines and spaces up from C0.
-import ../rules/phrase { Written }
+// One note's share of a bass staff.
+import ../rules/notation { height }
+import ../rules/phrase { Accidental, Written }
 import ../rules/score { Entry }
 import ./colors { hue }
 
 const middle_line = 22
 const pixels_per_step = 3.5
 const head_x = 20.0
-
-fn height(written: Written) -> Int { 7 * written.spelling.octave + written.spelling.letter }
 
 fn y(at: Int) -> F64 { F64(middle_line - at) * pixels_per_step }
 
@@ -22,7 +21,7 @@ pub fn headroom(entries: [Entry]) -> Headroom {
   }
 }
 
-pub view Staff(entry: Entry, next: Written?, room: Headroom, has_clef: Bool) {
+pub view Staff(entry: Entry, sign: Accidental?, next: Written?, room: Headroom, has_clef: Bool) {
   <svg class="staff" height={room.above + room.below} aria-hidden="true">
     <g transform="translate(0 {room.above})">
       for line in -2..=2 {
@@ -36,7 +35,7 @@ pub view Staff(entry: Entry, next: Written?, room: Headroom, has_clef: Bool) {
       }
       if has_clef { <Clef/> }
       if entry.join == :smear and next is some(target) { <SmearLine from={entry} to={target}/> }
-      <NoteSymbol written={entry.written}/>
+      <NoteSymbol written={entry.written} sign={sign}/>
     </g>
   </svg>
 }
@@ -59,7 +58,7 @@ view SmearLine(from: Entry, to: Written) {
   />
 }
 
-view NoteSymbol(written: Written) {
+view NoteSymbol(written: Written, sign: Accidental?) {
   at = height(written)
 
   for ledger in min(at, middle_line)..=max(at, middle_line) {
@@ -68,7 +67,7 @@ view NoteSymbol(written: Written) {
     }
   }
   <g class="symbol" transform="translate({head_x} {y(at)})">
-    <text x="-11" y="3.5">{written.spelling.accidental.sign}</text>
+    <text x="-11" y="3.5">{sign?.on_staff else ""}</text>
     <ellipse class.hollow={written.beats > 1} rx="4.4" ry="2.9" transform="rotate(-20)"/>
     if written.beats < 4 {
       <path class="stem" d={if at < middle_line { "M 4.3 -1 v -22" } else { "M -4.3 1 v 22" }}/>
