@@ -4,6 +4,7 @@ import ./sound/speaker { BrowserSpeaker, Speaker }
 import ./state/player
 import ./views/chart { Chart }
 import ./views/coach { Coach }
+import ./views/following
 import ./views/instrument { Instrument }
 import ./views/keys
 import ./views/phrase_panel { PhrasePanel }

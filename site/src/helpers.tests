@@ -1,4 +1,4 @@
-import test_tabs { BrowserTab, css }
+import test_tabs { BoundingBox, BrowserTab, css }
 import ./sound/speaker { Speaker }
 import ./sound/synth { Tone }
 
@@ -14,6 +14,13 @@ pub fn text(tab: BrowserTab, selector: Str) -> Text { tab.texts(css(selector)).j
 pub fn is_blowing(tab: BrowserTab) -> Bool { text(tab, ".readout .state b") != "Silent" }
 
 pub fn note(tab: BrowserTab) -> Text { text(tab, ".readout .name") }
+
+pub fn is_in_window(box: BoundingBox, width: Int, height: Int) -> Bool {
+  box.x >= 0.0
+    and box.y >= 0.0
+    and box.x + box.width <= F64(width)
+    and box.y + box.height <= F64(height)
+}
 
 // The middle of something that's drawn on the chart, in pixels from the chart's corner.
 pub fn middle(tab: BrowserTab, selector: Str) -> (F64, F64) {

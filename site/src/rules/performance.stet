@@ -38,7 +38,12 @@ fn Gesture.pose(self, fraction: F64) -> Pose {
   Pose { entry: @entry, hand, is_blowing: @is_blowing }
 }
 
-pub type Performance { gestures: List<Gesture>, at: Size = 0, elapsed: F64 = 0.0 }
+pub type Performance {
+  gestures: List<Gesture>,
+  pub readonly is_whole_phrase: Bool = false,
+  at: Size = 0,
+  elapsed: F64 = 0.0,
+}
 
 // Returns none once it's over. No gesture is skipped, however long a frame takes, since missing
 // the silence between two notes would crack the second.
@@ -68,7 +73,7 @@ pub fn of_score(entries: [Entry]) -> Performance {
     }
   }
 
-  Performance { gestures }
+  Performance { gestures, is_whole_phrase: true }
 }
 
 pub fn of_note(entries: [Entry], i: Int) -> Performance {

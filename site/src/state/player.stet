@@ -32,6 +32,7 @@ var heading: Slide? = none
 // The page has the horn for as long as there's a performance.
 var show: Performance? = none
 pub live is_performing = @show is not none
+pub live is_playing_phrase = @show?.is_whole_phrase else false
 
 // The note of the score that the performance has reached.
 pub var current_entry: Int? = none

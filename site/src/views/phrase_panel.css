@@ -24,6 +24,16 @@ textarea {
   font: 1rem / 1.4 ui-monospace, "Liberation Mono", monospace;
 }
 
+/* It stays at the top of the window as the score goes by, so that Stop is always at hand. */
+.transport {
+  position: sticky;
+  top: 0;
+  z-index: 1;
+  margin-block: -0.4rem;
+  padding-block: 0.4rem;
+  background: var(--panel);
+}
+
 .transport, .transport label { display: flex; align-items: center; gap: 0.6rem; }
 .transport .primary { width: 6.5rem; margin-right: 0.6rem; }
 .transport label { flex: 1; color: var(--quiet); font-size: 0.8rem; }

@@ -10,6 +10,10 @@
 }
 
 li { margin: 0; }
+
+/* What's scrolled to has to clear the bar that has Stop in it. */
+li, button { scroll-margin-block: 4rem 0.5rem; }
+
 .marks { display: flex; align-items: start; padding-left: 4px; }
 button { display: grid; justify-items: center; gap: 0; padding: 0; cursor: pointer; outline-offset: -2px; }
 button:hover { filter: brightness(1.25); }

@@ -18,7 +18,11 @@ pub view ScoreList(entries: [Entry]) {
   <ol class="score" aria-label="Suggested positions" style.--columns={notes_in_a_row}>
     for i, entry in entries key i {
       next = entries.get(i + 1)?.written
-      <li aria-current={player.current_entry == i} style.--hue={hue(entry.spot.harmonic)}>
+      <li
+        id="entry-{i}"
+        aria-current={player.current_entry == i}
+        style.--hue={hue(entry.spot.harmonic)}
+      >
         <Staff
           entry={entry}
           sign={signs[i]}

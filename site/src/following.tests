@@ -1,0 +1,104 @@
+import test_tabs { BrowserTab, css, open_tab, wait }
+import ./helpers { QuietSpeaker, is_blowing, is_in_window }
+import ./sound/speaker { Speaker }
+
+with test_tabs, Speaker = QuietSpeaker {}
+
+const sounding = ".score li[aria-current=true]"
+
+data Screen { tab: BrowserTab, width: Int, height: Int }
+
+// Gives a screen that's sounding the first of 48 notes.
+fn playing(width: Int, height: Int) -> Screen {
+  tab = open_tab("/#phrase={"C3,D3,E3,F3,G3,A3,".repeat(8)}")
+  tab.resize(width, height)
+  tab.set_frame_rate(10)
+  tab.click("Play")
+  wait(400ms)
+  Screen { tab, width, height }
+}
+
+fn Screen.shows(self, selector: Str) -> Bool {
+  is_in_window(@tab.bounding_box(css(selector)), @width, @height)
+}
+
+fn Screen.shows_note_and_stop(self) -> Bool {
+  @shows(sounding)
+    and @shows(".transport button")
+    and not @tab.bounding_box(css(sounding)).overlaps(@tab.bounding_box(css(".transport")))
+}
+
+fn Screen.top_of_score(self) -> F64 { @tab.bounding_box(css(".score")).y }
+
+test "each note is in the window while it sounds, and so is Stop" {
+  set_time_limit(120s)
+  (width, height) = each((1280, 800), (390, 800), (844, 390))
+  screen = playing(width, height)
+  for number in 1..=48 {
+    expect screen.tab.attribute(css(".score li:nth-child({number})"), "aria-current") == "true"
+    expect screen.shows_note_and_stop() and screen.tab.is_visible("Stop")
+    wait(400ms)
+  }
+
+  // Play is still at hand, and goes back to the first note.
+  expect screen.shows(".transport button")
+  screen.tab.click("Play")
+  wait(400ms)
+  expect screen.shows(".score li:first-child") and screen.shows_note_and_stop()
+}
+
+test "a player who scrolls up to the chart stays there, until they next press Play" {
+  set_time_limit(120s)
+  screen = playing(390, 800)
+  wait(8s)
+  screen.tab.scroll_by(css(sounding), 0.0, -3000.0)
+  for _ in 0..30 {
+    wait(400ms)
+    expect screen.shows("#chart")
+  }
+
+  expect not is_blowing(screen.tab)
+  screen.tab.click("Play")
+  wait(16s)
+  expect screen.shows_note_and_stop()
+}
+
+test "a small scroll by the wheel, a finger or a key is left alone too" {
+  set_time_limit(120s)
+  screen = playing(390, 800)
+  wait(12s)
+  followed = screen.top_of_score()
+  match each(0..3) {
+    0 => screen.tab.scroll_by(css(sounding), 0.0, -30.0)
+    1 => {
+      screen.tab.finger_down(css(sounding), 10.0, 10.0)
+      screen.tab.finger_move(css(sounding), 10.0, 70.0)
+      screen.tab.finger_up()
+    }
+    else => screen.tab.press("up")
+  }
+
+  wait(6s)
+  expect screen.top_of_score() > followed and not screen.shows(sounding)
+}
+
+test "turning the phone doesn't count as scrolling by hand" {
+  set_time_limit(120s)
+  upright = playing(390, 800)
+  wait(8s)
+  upright.tab.resize(844, 390)
+  turned = Screen { ..upright, width: 844, height: 390 }
+  for _ in 0..4 {
+    wait(2s)
+    expect turned.shows_note_and_stop()
+  }
+}
+
+test "a note or a mark that's pressed doesn't scroll the page, even during a phrase" {
+  screen = playing(1280, 800)
+  before = screen.top_of_score()
+  expect screen.shows("#entry-19") and not screen.shows("#entry-20")
+  screen.tab.click(css("#entry-19 {each(".note", ".join")}"))
+  wait(2s)
+  expect screen.top_of_score() == before
+}
