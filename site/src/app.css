@@ -94,3 +94,24 @@ kbd { border-color: var(--brass); color: var(--brass); font-size: 0.9em; }
   header { column-gap: 0.5rem; }
   header p { order: 1; width: 100%; font-size: 0.82rem; }
 }
+
+/* On a phone that's on its side the chart needs the whole height, so the words go beside it. */
+@media (height < 540px) and (width >= 560px) {
+  .stage {
+    --gutter: 1.1rem;
+    display: grid;
+    grid-template: "board header" auto "board coach" minmax(0, 1fr) / minmax(0, 1fr) 12.5rem;
+    gap: 0.4rem 0.6rem;
+    height: 100svh;
+    min-height: 0;
+    padding: 0.3rem 0.5rem 0.2rem 0.1rem;
+  }
+
+  .board { grid-area: board; }
+  header { gap: 0.2rem; margin: 0; }
+  h1 { font-size: 1.3rem; }
+  header p { font-size: 0.75rem; line-height: 1.4; }
+  header small { font-size: 0.68rem; }
+  .axis { font-size: 0.65rem; }
+  .slide { padding-top: 0; }
+}

@@ -1,5 +1,7 @@
-import test_tabs { css, open_tab, wait }
-import ./helpers { QuietSpeaker, dot, is_blowing, is_near, middle, note, point_at_dot, text }
+import test_tabs { BrowserTab, css, open_blank_tab, open_tab, wait }
+import ./helpers {
+  QuietSpeaker, dot, is_blowing, is_in_window, is_near, middle, note, point_at_dot, text,
+}
 import ./sound/speaker { Speaker }
 
 with test_tabs, Speaker = QuietSpeaker {}
@@ -209,6 +211,45 @@ test "the page fits a phone, and the readout covers none of the top rung" {
   expect not tab.overflows_horizontally(css("html"))
   readout = tab.bounding_box(css(".readout"))
   expect not tab.bounding_boxes(css("[data-spot^='10/']")).any(box => box.overlaps(readout))
+}
+
+fn open_phone(width: Int, height: Int) -> BrowserTab {
+  tab = open_blank_tab()
+  tab.add_touch_screen()
+  tab.resize(width, height)
+  tab.visit("/")
+  tab
+}
+
+test "a phone on its side shows every note, the positions and the readout, all apart" {
+  tab = if each(false, true) { open_phone(844, 390) } else { open_tab("/") }
+
+  // The browser's own bars can take some of the height.
+  for (width, height) in [(844, 390), (844, 340), (667, 375), (568, 320), (932, 430), (1280, 500)] {
+    tab.resize(width, height)
+    boxes = tab.bounding_boxes(css(".spot, .harmonic, .position text, .readout"))
+    expect boxes.size == 69 + 10 + 7 + 1
+    for i, box in boxes {
+      expect is_in_window(box, width, height) and not boxes[..i].any(other => other.overlaps(box))
+    }
+
+    for part in ["header", ".coach"] {
+      expect is_in_window(tab.bounding_box(css(part)), width, height)
+    }
+
+    expect not tab.overflows_horizontally(css("html"))
+  }
+}
+
+test "a phone on its side plays the notes in the chart's corners" {
+  tab = open_phone(844, 390)
+  for (harmonic, position, name) in [(1, 1, "B♭1"), (1, 7, "E1"), (10, 1, "D5")] {
+    (x, y) = dot(tab, harmonic, position)
+    tab.finger_down(css("#chart"), x, y)
+    expect is_blowing(tab) and note(tab) == name
+    expect is_in_window(tab.bounding_box(css("#chart")), 844, 390)
+    tab.finger_up()
+  }
 }
 
 test "of two fingers the later one plays, and the breath lasts until both have lifted" {

@@ -79,8 +79,10 @@ fn place_of_chart(tab: BrowserTab) -> BoundingBox {
 
 test "while the field has the keys, the hint says how to get back, and the chart stays put" {
   tab = open_tab("/")
-  for width in [320, 390, 640, 844, 1060, 1280] {
-    tab.resize(width, 800)
+  for (width, height) in [
+    (320, 800), (390, 800), (640, 800), (844, 390), (1060, 800), (1280, 800),
+  ] {
+    tab.resize(width, height)
     tab.press_in("Phrase", "escape")
     playing = place_of_chart(tab)
     expect text(tab, ".with-keys").starts_with("Hold Space")

@@ -55,6 +55,13 @@ polyline, polygon { vector-effect: non-scaling-stroke; }
   .ring { r: 14px; }
 }
 
+/* In seventh position the rungs are only a sixteenth of the chart's height apart. */
+@media (height < 540px) and (width >= 560px) {
+  .spot circle { r: min(10.5px, 2.6svh); }
+  .spot text { font-size: min(9px, 2.4svh); }
+  .position text { font-size: 12px; }
+}
+
 @media (width < 640px) {
   .ladder line { scale: 0.65 1; }
 }

@@ -29,3 +29,18 @@ i { width: 12px; height: 12px; border: 1px solid var(--brass-dim); border-radius
   .tally { width: 3.7rem; }
   .tally div { flex-wrap: wrap; justify-content: center; gap: 3px; }
 }
+
+@media (height < 540px) and (width >= 560px) {
+  .coach {
+    flex-direction: column;
+    align-items: stretch;
+    gap: 0.3rem;
+    height: auto;
+    margin: 0;
+    padding: 0.5rem 0.6rem;
+    font-size: 0.75rem;
+  }
+
+  .tally { width: auto; }
+  .tally div { justify-content: center; }
+}

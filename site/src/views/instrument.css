@@ -60,3 +60,7 @@ figure { position: relative; margin: 0 0 0 var(--gutter); }
 @media (width < 640px) {
   .number { font-size: 20px; translate: 0 6px; }
 }
+
+@media (height < 540px) and (width >= 560px) {
+  figure { display: none; }
+}

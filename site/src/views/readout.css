@@ -29,7 +29,7 @@ p { margin: 0; white-space: nowrap; }
 
 .blowing .name, .blowing b { color: oklch(0.86 0.14 var(--hue)); }
 
-@media (width < 640px) {
+@media (width < 640px) or ((height < 540px) and (width >= 560px)) {
   .readout { top: 0.3rem; right: 0.5rem; width: 11rem; height: 1.9rem; column-gap: 0; }
   p { font-size: 0.65rem; line-height: 1.25; }
   .name { font-size: 1.7rem; }
