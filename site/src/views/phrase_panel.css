@@ -44,7 +44,7 @@ textarea {
 .invitation { padding: 2.5rem 0; color: var(--quiet); text-align: center; }
 
 .summary { display: flex; justify-content: space-between; gap: 1rem; margin: 0; }
-.summary div { display: flex; flex-direction: column-reverse; }
+.summary div { display: flex; flex-direction: column-reverse; scroll-margin-top: 4rem; }
 dt { color: var(--quiet); font-size: 0.75rem; font-weight: 400; }
 dd { margin: 0; font: 700 1.5rem / 1.1 var(--font-heading); }
 .best { color: var(--brass); }
