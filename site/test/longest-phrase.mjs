@@ -11,6 +11,27 @@ await withSite(async (open) => {
   assert.equal((await tab.texts(".score .join")).length, 999);
   assert.deepEqual(await tab.texts(".summary dd"), ["0 cm", "49 cm", "0"]);
 
+  // A thousand words with a mistake in the middle, and a natural that's 998 notes from its sharp.
+  const half = "G3,".repeat(498);
+  const marked = await open(`/#phrase=F%233,${half}C2,-,${half}G3,F3`);
+  const signs = await marked.texts(".symbol text");
+  assert.deepEqual(signs, ["♯", ...Array(997).fill(""), "♮"]);
+  assert.deepEqual(await marked.texts(".score li:nth-child(499) .rest"), ["rest"]);
+
+  // Play goes back to the first note from the very end, and the page then follows by the real clock.
+  await marked.run(() => scrollTo(0, document.body.scrollHeight));
+  const play = await marked.middleOf(".transport button");
+  for (const type of ["mousePressed", "mouseReleased"]) await marked.mouse(type, play);
+  await marked.until(() => document.querySelector("#entry-40 ~ [aria-current=true]") !== null);
+  const areInView = (...selectors) =>
+    selectors.map((selector) => {
+      const box = document.querySelector(selector).getBoundingClientRect();
+      return box.top >= 0 && box.bottom <= innerHeight;
+    });
+  const parts = [".score [aria-current=true]", ".transport button", "#entry-0"];
+  assert.deepEqual(await marked.run(areInView, ...parts), [true, true, false]);
+  await marked.close();
+
   const linked = await open(`/#phrase=${"F,".repeat(5000)}`);
   assert.equal((await linked.texts(".score li")).length, 1000);
   assert.deepEqual(await linked.texts(".mistakes p"), [
