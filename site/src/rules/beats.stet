@@ -21,9 +21,11 @@ pub spec fn beats_of(written: [Written]) -> [Beat] {
   })
 }
 
-// A playable note begins, a dash carries on the beat before, and any other word is silence.
+// A playable note begins, pinned or not. A dash carries on the beat before, and any other word is
+// silence.
 spec fn beat_for(word: Str, before: Beat) -> Beat {
-  if phrase.spell(word, before.note) is some(spelled) and spots.is_playable(spelled.number()) {
+  name = phrase.cut_pin(word).0
+  if phrase.spell(name, before.note) is some(spelled) and spots.is_playable(spelled.number()) {
     return Beat { note: spelled.number(), sound: :begun }
   }
 
@@ -47,7 +49,7 @@ pub spec fn with_word(heard: [Beat], word: Str) -> [Beat] {
   if heard.is_empty() and beat.sound == :silent { [] } else { heard + [beat] }
 }
 
-pub proof fn stays_timed(heard: [Beat], typed: [Text], at: Int) {
-  require 0 <= at < typed.size and is_timed(heard, typed[..at])
-  claim is_timed(with_word(heard, typed[at]), typed[..at + 1])
+pub proof fn stays_timed(heard: [Beat], typed: [Text], word: Text) {
+  require is_timed(heard, typed)
+  claim is_timed(with_word(heard, word), typed + [word])
 }

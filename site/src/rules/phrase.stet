@@ -1,4 +1,5 @@
-// Reads a typed phrase, such as "Bb2 F3 - | G . Bb". Each note, mistake, hold or rest is one beat.
+// Reads a typed phrase, such as "Bb2 F3@6 - | ~G . Bb". Each note, mistake, hold or rest is one
+// beat.
 import ./beats { beats_of, is_timed, with_word }
 import ./notes { Note }
 import ./spots
@@ -32,12 +33,15 @@ pub fn Spelling.number(self) -> Int {
   12 * (@octave + 1) + semitones_above_c[@letter] + @accidental.shift
 }
 
-// `rests` counts the beats of silence that follow the note.
+// `rests` counts the beats of silence that follow the note. `pin` and `asks_smear` are what the
+// player asked for, whether or not it can be granted, and the smear is to the next note.
 pub type Written {
   pub readonly spelling: Spelling,
   pub readonly note: Note,
   pub readonly beats: Int = 1,
   pub readonly rests: Int = 0,
+  pub readonly pin: Int? = none,
+  pub readonly asks_smear: Bool = false,
 }
   // The name that's shown is the name of the note that's played.
   claim @note == @spelling.number()
@@ -57,12 +61,16 @@ pub type Phrase {
   pub readonly notes: List<Written> = [],
   pub readonly mistakes: List<Mistake> = [],
   pub readonly is_cut_short: Bool = false,
+  // There's a "~" with no note before it.
+  pub readonly opens_with_smear: Bool = false,
 }
   claim every written in @notes { spots.is_playable(written.note) }
   // Wherever its text came from, it's never too much to plan and draw.
   claim @notes.size + @mistakes.size <= most_notes
 
-spec fn note_count(typed: [Text]) -> Int { typed.count(word => word is not "-" | ".") }
+spec fn note_count(typed: [Text]) -> Int { typed.count(word => word is not "-" | "." | "~") }
+
+spec fn timed_words(typed: [Text]) -> [Text] { typed.filter(word => word != "~") }
 
 pub fn read(text: Str) -> Phrase {
   spec typed = words(text)
@@ -70,14 +78,14 @@ pub fn read(text: Str) -> Phrase {
   // The text can come from a link, and a panic here would blank the page.
   claim never panics
 
-  // Each word has its beat, up to the one that would be a note too many.
+  // Each word but a "~" has its beat, up to the one that would be a note too many.
   claim result.is_cut_short == (note_count(typed) > most_notes)
-  claim result.is_cut_short or is_timed(beats_of(result.notes), typed)
+  claim result.is_cut_short or is_timed(beats_of(result.notes), timed_words(typed))
   claim if result.is_cut_short {
     any end in 0..typed.size {
       note_count(typed[..end]) == most_notes
-        and typed[end] is not "-" | "."
-        and is_timed(beats_of(result.notes), typed[..end])
+        and typed[end] is not "-" | "." | "~"
+        and is_timed(beats_of(result.notes), timed_words(typed[..end]))
     }
   }
 
@@ -87,10 +95,12 @@ pub fn read(text: Str) -> Phrase {
     invariant every written in phrase.notes { written.beats + written.rests <= at }
     invariant phrase.notes.size + phrase.mistakes.size <= notes_tried <= most_notes
     invariant notes_tried == note_count(typed[..at]) and not phrase.is_cut_short
-    invariant is_timed(beats_of(phrase.notes), typed[..at])
+    invariant is_timed(beats_of(phrase.notes), timed_words(typed[..at]))
 
-    proof beats.stays_timed(beats_of(phrase.notes), typed, at)
-    if word is "-" | "." {
+    proof beats.stays_timed(beats_of(phrase.notes), timed_words(typed[..at]), word)
+    if word == "~" {
+      phrase.ask_smear()
+    } else if word is "-" | "." {
       phrase.add_beat(word == ".")
     } else if notes_tried < most_notes {
       phrase.add_note(word)
@@ -113,6 +123,7 @@ const respellings: List<(Text, Text)> = [
   ("…", "..."),
   ("-", " - "),
   (".", " . "),
+  ("~", " ~ "),
 ]
 
 fn words(text: Str) -> List<Text> {
@@ -133,6 +144,16 @@ fn Phrase.add_beat(edit self, is_rest: Bool) {
   prove @notes[..@notes.size - 1] == (old @notes)[..@notes.size - 1]
 }
 
+fn Phrase.ask_smear(edit self) {
+  claim beats_of(@notes) == beats_of(old @notes)
+
+  if @notes.is_empty() {
+    @opens_with_smear = true
+  } else {
+    @notes[@notes.size - 1].asks_smear = true
+  }
+}
+
 spec fn is_true_of(fault: Fault, spelling: Spelling?) -> Bool {
   spelled = spelling else return fault == :not_a_note
   match fault {
@@ -144,7 +165,7 @@ spec fn is_true_of(fault: Fault, spelling: Spelling?) -> Bool {
 }
 
 fn Phrase.add_note(edit self, word: Str) {
-  spec spelling = spell(word, (old @notes).last()?.note else middle_of_range)
+  spec spelling = spell(cut_pin(word).0, (old @notes).last()?.note else middle_of_range)
 
   proved require @notes.size + @mistakes.size < most_notes and word != "-"
 
@@ -165,16 +186,27 @@ fn Phrase.add_note(edit self, word: Str) {
 }
 
 fn read_note(word: Str, near: Note) -> Written {
-  // A word is kept just when it spells a note that the horn can play.
-  claim succeeds == (spell(word, near) is some(spelled) and spots.is_playable(spelled.number()))
-  claim if succeeds { result.spelling == spell(word, near) }
+  spec spelled = spell(cut_pin(word).0, near)
 
-  spelling = spell(word, near) else fail Fault.not_a_note
+  // A word is kept just when it spells a note that the horn can play, whatever its pin is.
+  claim succeeds == (spelled is some(it) and spots.is_playable(it.number()))
+  claim if succeeds { result.spelling == spelled }
+
+  (name, pin) = cut_pin(word)
+  spelling = spell(name, near) else fail Fault.not_a_note
   number = spelling.number()
   if number < spots.lowest_note { fail Fault.too_low }
   if number > spots.highest_note { fail Fault.too_high }
   if spots.of_note(number).is_empty() { fail Fault.in_the_gap }
-  Written { spelling, note: number }
+  Written { spelling, note: number, pin }
+}
+
+// Takes an "@" and one digit off the end of a word. Any other "@" stays, and spoils the spelling.
+pub fn cut_pin(word: Str) -> (Str, Int?) {
+  (name, after) = word.cut('@')
+  if after is some(digit) and digit.size == 1 and digit.to_int() is some(pin) { return (name, pin) }
+
+  (word, none)
 }
 
 pub fn spell(word: Str, near: Note) -> Spelling? {

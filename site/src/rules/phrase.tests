@@ -66,6 +66,7 @@ fn meaning(character: Char) -> List<Text>? {
     '—' => some(["-", "-"])
     '.' => some(["."])
     '…' => some([".", ".", "."])
+    '~' => some(["~"])
     else => none
   }
 }
@@ -84,7 +85,7 @@ fn words_by_character(text: Str) -> List<Text> {
   found
 }
 
-test "every character is a space, a hold, a rest or part of its word" {
+test "every character is a space, a hold, a rest, a smear or part of its word" {
   for code in 0..=0x10ffff {
     character = Char.of(code) else continue
     text = "F3{character}G3"
@@ -106,6 +107,7 @@ const pieces_of_phrases: List<Text> = [
   "—",
   ".",
   "…",
+  "~",
 ]
 
 test "no word or beat is lost, whatever is next to it" {
@@ -151,8 +153,76 @@ test "a thousand notes are read with their holds, and any more are said to be le
 }
 
 test "whatever is typed, every note that's kept can be played" (text: Text, picks: List<u8>) {
-  pieces: List<Text> = ["C", "e", "B", "b", "#", "♭", "0", "2", "9", " ", " ", "-", ".", text]
+  pieces: List<Text> = [
+    "C",
+    "e",
+    "B",
+    "b",
+    "#",
+    "♭",
+    "0",
+    "2",
+    "9",
+    " ",
+    " ",
+    "-",
+    ".",
+    "~",
+    "@",
+    text,
+  ]
   for written in read(picks.map(pick => pieces[pick % pieces.size]).join("")).notes {
     expect not spots.of_note(written.note).is_empty()
   }
+}
+
+fn pins(text: Str) -> List<Int?> { read(text).notes.map(it => it.pin) }
+fn smears(text: Str) -> List<Bool> { read(text).notes.map(it => it.asks_smear) }
+
+test "a pin is one digit straight after a note, with or without its octave" {
+  expected: List<Int?> = [1, none, 5, 0, 9]
+  expect pins("F4@1 G4 b♭@5-F3@0~f#@9") == expected
+  expect names("F4@1 G4 b♭@5-F3@0~f#@9") == "F4 G4 B♭4 F3 F♯3"
+}
+
+test "any other word with an @ is a mistake" {
+  for word in [
+    "G3@", "G@", "@", "@1", "G3@12", "G3@1@2", "G@@1", "G@13", "G3@+", "G3@x", "G3@١", "H@1",
+  ] {
+    expect faults("F3 {word} A3") == [:not_a_note] and rhythm("F3 {word} A3") == [(1, 1), (1, 0)]
+  }
+
+  expect pins("F3 @1 G3-@4").all(pin => pin is none)
+  expect read("C2@1").mistakes == [Mistake { word: "C2@1", fault: :in_the_gap }]
+}
+
+test "a ~ anywhere between two notes is one request, and takes no time" {
+  for text in ["F3 G3 - ~ A3", "F3 G3 ~ - A3", "F3 G3~-~~A3", "F3|G3–,~\nA3"] {
+    expect smears(text) == [false, true, false] and rhythm(text) == [(1, 0), (2, 0), (1, 0)]
+    expect not read(text).opens_with_smear
+  }
+
+  expect smears("F3 . ~ G3 la ~ A3 ~") == [true, true, true]
+  expect read("~").opens_with_smear and read("la ~ - F3").opens_with_smear
+  expect smears("la ~ - F3") == [false]
+}
+
+test "a ~ doesn't count toward the thousand notes" {
+  full = "~F3~Bb3".repeat(500)
+  expect read("{full}~~").notes.size == 1000 and not read("{full}~~").is_cut_short
+  expect smears("{full}~F3").last() == true and smears("{full} F3~").last() == false
+}
+
+test "no request changes a phrase's pitches, beats or mistakes" (picks: List<(u8, u8, u8)>) {
+  pieces: List<Text> = ["F3", "Bb", "c#", "D5", "E2", "Eb", "C2", "la", "-", "."]
+  var plain = "", asking = ""
+  for (pick, pin, gap) in picks {
+    word = pieces[pick % pieces.size]
+    plain.add(" {word}")
+    asking.add("{[" ", "~", " ~ ", "~,~"][gap % 4]}{word}")
+    if word is not "-" | "." and pin % 20 < 10 { asking.add("@{pin % 10}") }
+  }
+
+  expect names(asking) == names(plain) and rhythm(asking) == rhythm(plain)
+  expect read(asking).mistakes.is_empty() == read(plain).mistakes.is_empty()
 }
