@@ -1,10 +1,36 @@
 // Chooses a spot for each note of a tune, so that the arm travels as little as it can.
 import ./notes { Note }
-import ./spots { Spot }
+import ./spots { Position, Spot }
+
+// A note, and how it has to be played.
+pub data Goal { note: Note, position: Position? = none, is_smeared_into: Bool = false }
+
+pub fn freely(tune: [Note]) -> List<Goal> { tune.map(note => Goal { note }) }
+
+pub fn Goal.allows(self, spot: Spot) -> Bool {
+  spot.note() == @note and (@position is none or @position == spot.position)
+}
+
+pub fn Goal.spots(self) -> List<Spot> {
+  claim every spot: Spot { result.has(spot) == @allows(spot) }
+
+  spots.of_note(@note).filter(spot => @allows(spot))
+}
+
+fn Goal.can_follow(self, before: Spot?, spot: Spot) -> Bool {
+  not @is_smeared_into or before?.harmonic == spot.harmonic
+}
 
 // These say what the problem is, without saying how to solve it.
 pub spec fn plays(path: [Spot], tune: [Note]) -> Bool {
   path.size == tune.size and every i in 0..path.size { path[i].note() == tune[i] }
+}
+
+pub spec fn meets(path: [Spot], goals: [Goal]) -> Bool {
+  path.size == goals.size and every i, goal in goals {
+    goal.allows(path[i])
+      and if goal.is_smeared_into { i > 0 and path[i - 1].harmonic == path[i].harmonic }
+  }
 }
 
 pub spec fn total_travel(path: [Spot]) -> Int {
@@ -46,19 +72,18 @@ fn Route.then(take self, spot: Spot) -> Route {
   Route { spots: @spots + [spot], travel: @travel + step, stretch: @stretch + spot.slide() }
 }
 
-// Returns none if the tune has a note that the horn can't play.
-pub fn shortest(tune: [Note]) -> Route? {
-  claim (result is not none) == every note in tune { spots.is_playable(note) }
-  claim if result is some(route) { plays(route.spots, tune) }
+// Returns none if no choice of spots meets the goals.
+pub fn shortest(goals: [Goal]) -> Route? {
+  claim if result is some(route) { meets(route.spots, goals) }
   claim every other: List<Spot> {
-    if plays(other, tune) {
+    if meets(other, goals) {
       result is some(route) and route.travel <= total_travel(other)
     }
   }
 
   // A tie goes to the shorter slide.
   claim every other: List<Spot> {
-    if plays(other, tune) and result is some(route) and route.travel == total_travel(other) {
+    if meets(other, goals) and result is some(route) and route.travel == total_travel(other) {
       total_stretch(route.spots) <= total_stretch(other)
     }
   }
@@ -66,13 +91,13 @@ pub fn shortest(tune: [Note]) -> Route? {
   // The rest of the tune only depends on where the arm is now, so it's enough to keep the best
   // route to each spot of the latest note.
   var routes: List<Route> = [Route {}]
-  for at, note in tune {
-    invariant every route in routes { plays(route.spots, tune[..at]) }
+  for at, goal in goals {
+    invariant every route in routes { meets(route.spots, goals[..at]) }
     invariant every other: List<Spot> {
-      if plays(other, tune[..at]) { is_matched(other, routes) }
+      if meets(other, goals[..at]) { is_matched(other, routes) }
     }
 
-    routes = extend(routes, note)
+    routes = extend(routes, goal)
   }
 
   routes.min_by(route => (route.travel, route.stretch))
@@ -91,39 +116,57 @@ spec fn is_matched(path: [Spot], routes: [Route]) -> Bool {
 }
 
 // The best route to each spot of the next note.
-fn extend(routes: [Route], note: Note) -> List<Route> {
+fn extend(routes: [Route], goal: Goal) -> List<Route> {
   claim every longer in result {
     any route in routes {
-      any spot in spots.of_note(note) { longer.spots == route.spots + [spot] }
+      any spot in goal.spots() {
+        longer.spots == route.spots + [spot] and goal.can_follow(route.spots.last(), spot)
+      }
     }
   }
 
   claim every path: List<Spot> {
-    if path.last()?.note() == note and is_matched(path[..path.size - 1], routes) {
+    if path.last() is some(spot)
+        and goal.allows(spot)
+        and goal.can_follow(path[..path.size - 1].last(), spot)
+        and is_matched(path[..path.size - 1], routes) {
       is_matched(path, result)
     }
   }
 
-  spots.of_note(note).filter_map(spot => best_to(spot, routes))
+  goal.spots().filter_map(spot => best_to(spot, routes, goal))
 }
 
-fn best_to(spot: Spot, routes: [Route]) -> Route? {
+fn best_to(spot: Spot, routes: [Route], goal: Goal) -> Route? {
   claim if result is some(longer) {
-    any route in routes { longer.spots == route.spots + [spot] }
+    any route in routes {
+      longer.spots == route.spots + [spot] and goal.can_follow(route.spots.last(), spot)
+    }
   }
 
   claim every route in routes {
-    result is some(longer)
-      and is_no_worse(longer, route.travel + route.step_to(spot), route.stretch + spot.slide())
+    if goal.can_follow(route.spots.last(), spot) {
+      result is some(longer)
+        and is_no_worse(longer, route.travel + route.step_to(spot), route.stretch + spot.slide())
+    }
   }
 
-  nearest = try routes.min_by(route => (route.travel + route.step_to(spot), route.stretch))
-  nearest.then(spot)
+  // The routes that can't lead here come last.
+  nearest = try routes.min_by(route => {
+    (
+      not goal.can_follow(route.spots.last(), spot),
+      route.travel + route.step_to(spot),
+      route.stretch,
+    )
+  })
+
+  if goal.can_follow(nearest.spots.last(), spot) { nearest.then(spot) } else { none }
 }
 
 // The route that a beginner takes, with every note as near to first position as it can be.
 pub fn by_habit(tune: [Note]) -> Route? {
   claim if result is some(route) { plays(route.spots, tune) and is_habitual(route.spots) }
+  claim (result is not none) == every note in tune { spots.is_playable(note) }
   claim every other: List<Spot> {
     if plays(other, tune) { result is not none }
   }

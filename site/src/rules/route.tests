@@ -1,6 +1,8 @@
-fn positions(tune: [Note]) -> List<Int> {
-  (shortest(tune) else panic("it's playable")).spots.map(spot => Int(spot.position))
+fn positions_for(goals: [Goal]) -> List<Int> {
+  (shortest(goals) else panic("they can be met")).spots.map(spot => Int(spot.position))
 }
+
+fn positions(tune: [Note]) -> List<Int> { positions_for(freely(tune)) }
 
 test "F3 is played in sixth between two Cs, and in first between two B flats" {
   expect positions([48, 53, 48]) == [6, 6, 6]
@@ -22,7 +24,7 @@ test "a tie goes to the shorter slide" {
 
 test "an empty tune takes no travel, and one with an unplayable note has no route" {
   expect shortest([]) == Route {}
-  expect shortest([46, 37, 46]) is none
+  expect shortest(freely([46, 37, 46])) is none
   expect by_habit([46, 37, 46]) is none
 }
 
@@ -48,13 +50,25 @@ fn least_travel(from: Spot?, tune: [Note]) -> Int {
 
 test "no way of playing a tune is shorter" (picks: [u8; 7]) {
   tune = picks.map(pick => Note(40 + pick % 35))
-  expect shortest(tune)?.travel == least_travel(none, tune)
+  expect shortest(freely(tune))?.travel == least_travel(none, tune)
 }
 
-// The score would mark it as the same note again, and hide that the move cracks.
-test "a note that's played again stays in its position" (before: u8, after: u8) {
+// The score would mark it as the same note again, though the move cracks.
+test "with no requests, a note that's played again stays in its position" (before: u8, after: u8) {
   for note in 40..=74 {
     chosen = positions([40 + before % 35, note, note, 40 + after % 35])
     expect chosen[1] == chosen[2]
   }
+}
+
+test "a set position or a smear is met, whatever travel it takes" {
+  expect positions_for([Goal { note: 65, position: 1 }, Goal { note: 67 }]) == [1, 2]
+  expect positions_for([Goal { note: 53 }, Goal { note: 58, is_smeared_into: true }]) == [6, 1]
+}
+
+test "goals that can't be met have no route" {
+  expect shortest([Goal { note: 53, position: 2 }]) is none
+  expect shortest([Goal { note: 53, is_smeared_into: true }]) is none
+  expect shortest([Goal { note: 53, position: 1 }, Goal { note: 58, is_smeared_into: true }])
+    is none
 }

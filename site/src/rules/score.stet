@@ -77,7 +77,7 @@ pub fn plan(written: [Written]) -> Score? {
   }
 
   tune = written.map(it => it.note)
-  best = try route.shortest(tune)
+  best = try route.shortest(route.freely(tune))
   entries = List.filled_by(written.size, i => {
     entry_for(written[i], best.spots[i], best.spots.get(i + 1))
   })
