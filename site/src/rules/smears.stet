@@ -12,8 +12,16 @@ pub type Join =
   | elsewhere(Smear)
   | crack
 
+pub spec fn share_a_harmonic(from: Note, to: Note) -> Bool {
+  any start: Spot {
+    any end: Spot { start.note() == from and end.note() == to and start.harmonic == end.harmonic }
+  }
+}
+
 // The smear between two notes that's nearest to the closed end of the slide.
-fn find(from: Note, to: Note) -> Smear? {
+pub fn find(from: Note, to: Note) -> Smear? {
+  claim (result is not none) == share_a_harmonic(from, to)
+
   ends = spots.of_note(to)
   start = try spots.of_note(from).first_where(it => ends.any(end => end.harmonic == it.harmonic))
   Smear { from: start, to: try ends.first_where(end => end.harmonic == start.harmonic) }
