@@ -1,16 +1,25 @@
 // A phrase as the page shows it, with a spot for each note and a mark between each pair.
 import ./phrase { Written }
+import ./requests { Verdict }
 import ./route
 import ./smears { Join }
 import ./spots { Spot }
 
 // `join` leads to the next note. It's none before a rest, and at the end.
-pub data Entry { written: Written, spot: Spot, join: Join? }
+pub data Entry { written: Written, spot: Spot, join: Join?, smear: Verdict = :unasked }
 
-// Both distances are in millimeters.
-pub data Score { entries: List<Entry>, travel: Int, travel_by_habit: Int }
+pub fn Entry.is_pinned(self) -> Bool { @written.pin == @spot.position }
+
+pub fn Entry.has_refused_pin(self) -> Bool { @written.pin is not none and not @is_pinned() }
+
+// The distances are in millimeters. `cost` is the travel that the granted requests add, if any are.
+pub data Score { entries: List<Entry>, travel: Int, travel_by_habit: Int, cost: Int? = none }
 
 spec fn path_of(score: Score) -> [Spot] { score.entries.map(entry => entry.spot) }
+
+spec fn verdicts_of(score: Score) -> [Verdict] { score.entries.map(entry => entry.smear) }
+
+spec fn travel_without_requests(score: Score) -> Int { score.travel - (score.cost else 0) }
 
 // Returns none if the phrase has a note that the horn can't play.
 pub fn plan(written: [Written]) -> Score? {
@@ -19,27 +28,58 @@ pub fn plan(written: [Written]) -> Score? {
   claim never panics
   claim (result is not none) == every it in written { spots.is_playable(it.note) }
 
-  // The spots play the phrase, the travel that's shown is theirs, and no other spots take less.
+  // A request is granted just when the rules say so, and is otherwise refused for their reason.
   claim if result is some(score) {
-    route.plays(path_of(score), wanted) and score.travel == route.total_travel(path_of(score))
+    every i, entry in score.entries {
+      entry.is_pinned() == requests.has_granted_pin(written[i])
+        and entry.smear == requests.verdict_due(written, verdicts_of(score)[..i])
+    }
+  }
+
+  // The spots play the phrase and keep those requests, and the travel that's shown is theirs.
+  claim if result is some(score) {
+    route.plays(path_of(score), wanted)
+      and requests.keeps(path_of(score), written, verdicts_of(score))
+      and score.travel == route.total_travel(path_of(score))
+  }
+
+  // No other spots that keep them take less, and a tie goes to the shorter slide.
+  claim every other: List<Spot> {
+    if result is some(score) and requests.keeps(other, written, verdicts_of(score)) {
+      score.travel <= route.total_travel(other)
+        and if score.travel == route.total_travel(other) {
+          route.total_stretch(path_of(score)) <= route.total_stretch(other)
+        }
+    }
+  }
+
+  // There's a cost just when a request is granted, and without it the travel is the least of all.
+  claim if result is some(score) {
+    (score.cost is not none)
+      == any entry in score.entries { entry.is_pinned() or entry.smear == :granted }
   }
 
   claim every other: List<Spot> {
     if route.plays(other, wanted) {
-      result is some(score) and score.travel <= route.total_travel(other)
+      result is some(score) and travel_without_requests(score) <= route.total_travel(other)
     }
   }
 
-  // A tie goes to the shorter slide.
-  claim every other: List<Spot> {
-    if route.plays(other, wanted)
-        and result is some(score)
-        and score.travel == route.total_travel(other) {
-      route.total_stretch(path_of(score)) <= route.total_stretch(other)
+  claim if result is some(score) {
+    any free: List<Spot> {
+      route.plays(free, wanted) and travel_without_requests(score) == route.total_travel(free)
     }
   }
 
-  // The beginner's figure is the travel with each note's shortest slide, and never beats the plan.
+  // Nobody is told to smear where they didn't ask to, or where the note would crack.
+  claim if result is some(score) {
+    every entry in score.entries {
+      if entry.smear == :granted { entry.written.asks_smear and entry.join == :smear }
+    }
+  }
+
+  // The beginner's figure is the travel with each note's shortest slide. It beats the plan by no
+  // more than the requests cost.
   claim if result is some(score) {
     any habit: List<Spot> {
       route.plays(habit, wanted)
@@ -48,7 +88,7 @@ pub fn plan(written: [Written]) -> Score? {
     }
   }
 
-  claim if result is some(score) { score.travel <= score.travel_by_habit }
+  claim if result is some(score) { travel_without_requests(score) <= score.travel_by_habit }
 
   // Each note is as it was written, and has a mark just when another follows with no rest between.
   claim if result is some(score) {
@@ -77,25 +117,33 @@ pub fn plan(written: [Written]) -> Score? {
   }
 
   tune = written.map(it => it.note)
-  best = try route.shortest(route.freely(tune))
+  habit = try route.by_habit(tune)
+  verdicts = requests.decide(written)
+  best = try route.shortest(requests.goals(written, verdicts))
   entries = List.filled_by(written.size, i => {
-    entry_for(written[i], best.spots[i], best.spots.get(i + 1))
+    entry_for(written[i], best.spots[i], best.spots.get(i + 1), verdicts[i])
   })
 
-  Score { entries, travel: best.travel, travel_by_habit: (try route.by_habit(tune)).travel }
+  cost = if entries.any(entry => entry.is_pinned() or entry.smear == :granted) {
+    some(best.travel - (try route.shortest(route.freely(tune))).travel)
+  } else {
+    none
+  }
+
+  Score { entries, travel: best.travel, travel_by_habit: habit.travel, cost }
 }
 
 // Whatever is typed gets a plan, which the page takes for granted.
 pub proof fn plans_any_text(text: Str) { claim plan(phrase.read(text).notes) is not none }
 
-fn entry_for(written: Written, spot: Spot, following: Spot?) -> Entry {
+fn entry_for(written: Written, spot: Spot, following: Spot?, smear: Verdict) -> Entry {
   join = if following is some(next) and written.rests == 0 {
     some(smears.join(spot, next))
   } else {
     none
   }
 
-  Entry { written, spot, join }
+  Entry { written, spot, join, smear }
 }
 
 pub fn Score.smear_count(self) -> Int { @entries.count(entry => entry.join == :smear) }
