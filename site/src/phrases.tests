@@ -33,6 +33,8 @@ test "each kind of move has its own sign and its own words" {
   }
 
   expect tab.texts(in_entry(5, ".rest")) == ["rest"] and tab.count(css(".join")) == 4
+  expect tab.count(css(".smear-line")) == 0
+  tab.type("Phrase", "A2~Bb2~F3~F3 Bb3 . A3")
   expect tab.count(css(".smear-line")) == 1 and tab.count(in_entry(1, ".smear-line")) == 1
 }
 
@@ -42,11 +44,9 @@ test "nothing is drawn or counted as a smear across a rest, a repeat or a change
     ("G3 - - - A3", 1), ("G3 . A3", 0), ("G3 G3", 0), ("F#3 Gb3", 0), ("Bb2 F3 Bb3", 0),
   ] {
     tab.type("Phrase", phrase)
-    for sign in [".score .smear", ".smear-line", ".route-smear"] {
-      expect tab.count(css(sign)) == smears
-    }
-
+    for sign in [".score .smear", ".route-smear"] { expect tab.count(css(sign)) == smears }
     expect tab.texts(css(".summary dd")).last() == "{smears}"
+    expect tab.count(css(".smear-line")) == 0
   }
 }
 

@@ -56,7 +56,7 @@ pub fn Performance.advance(edit self, milliseconds: F64) -> Pose? {
   gesture.pose(1.0)
 }
 
-// Smears wherever the score has one, and tongues the other notes.
+// Smears just the granted smears, and tongues every other note.
 pub fn of_score(entries: [Entry]) -> Performance {
   var gestures = List<Gesture>()
   for i, entry in entries {
@@ -64,7 +64,7 @@ pub fn of_score(entries: [Entry]) -> Performance {
     next = entries.get(i + 1)?.spot else here
     length = F64(entry.written.beats) * beat
     if i == 0 { gestures.push(silent(i, here, here, lead_in)) }
-    if entry.join == :smear {
+    if entry.smear == :granted {
       gestures.push(blown(i, here, here, length - smear_time))
       gestures.push(blown(i, here, next, smear_time))
     } else {

@@ -23,8 +23,19 @@ fn heard(take played: Performance, frame: Size = 10) -> Text {
 }
 
 test "a score smears through the notes between, and tongues across rungs" {
-  expect heard(of_score(entries_of("G2 Bb2 F3 F3"))) == ", G2 A♭2 A2 B♭2 , F3 , F3 ,"
+  expect heard(of_score(entries_of("G2~Bb2 F3 F3"))) == ", G2 A♭2 A2 B♭2 , F3 , F3 ,"
   expect heard(of_score([])) == ""
+}
+
+test "a smear that's not asked for, or is refused, is tongued" {
+  for text in ["F3 G3 - ~ A3", "F3 G3 ~ - A3"] {
+    played = of_score(entries_of(text))
+    expect heard(played) == ", F3 , G3 A♭3 A3 ,"
+    expect played.gestures.sum(gesture => gesture.duration) == 120.0 + 4.0 * 400.0
+  }
+
+  expect heard(of_score(entries_of("G3~Bb3~D4"))) == ", G3 A♭3 A3 B♭3 , D4 ,"
+  expect heard(of_score(entries_of("F3@1~F3@6~.G3"))) == ", F3 , F3 , G3 ,"
 }
 
 test "a score takes a beat for each note, hold and rest" {
@@ -34,8 +45,10 @@ test "a score takes a beat for each note, hold and rest" {
 
 test "a score never cracks or drops a note, at any frame rate" (picks: [u8; 6], frame: u8) {
   names = picks.map(pick => notes.name(40 + pick % 35))
-  played = heard(of_score(entries_of(names.join(" "))), frame: Int(frame) + 4)
-  expect not played.contains("!") and names.all(name => played.contains(name))
+  for gap in [" ", "~"] {
+    played = heard(of_score(entries_of(names.join(gap))), frame: Int(frame) + 4)
+    expect not played.contains("!") and names.all(name => played.contains(name))
+  }
 }
 
 test "a move that's tried in one breath does what its mark says" {
@@ -80,12 +93,22 @@ test "from any spot to any other, the horn does what the mark says" {
   }
 }
 
+test "any two positions on one rung can be asked for, and Play smears them in one breath" {
+  for from in every_spot() {
+    for to in spots.of_harmonic(from.harmonic).filter(it => it != from) {
+      text = [from, to].map(it => "{notes.name(it.note())}@{it.position}").join("~")
+      expect heard(of_score(entries_of(text))) == ", {scale(from.note(), to.note())} ,"
+    }
+  }
+}
+
 test "each beat of a score sounds its own note at its spot, or is silent for a rest" (
-  picks: [(Spot, u8, u8); 5],
+  picks: [(Spot, u8, u8, Bool); 5],
 ) {
   var text = "", beats = List<Int?>()
-  for i, (spot, holds, rests) in picks {
+  for i, (spot, holds, rests, asks_smear) in picks {
     text.add("{notes.name(spot.note())} {"- ".repeat(holds % 5)}{". ".repeat(rests % 3)}")
+    if asks_smear { text.add("~") }
     beats.grow_by(1 + holds % 5, i)
     beats.grow_by(rests % 3, none)
   }

@@ -14,7 +14,9 @@ pub type Join =
 
 pub spec fn share_a_harmonic(from: Note, to: Note) -> Bool {
   any start: Spot {
-    any end: Spot { start.note() == from and end.note() == to and start.harmonic == end.harmonic }
+    any end: Spot {
+      start.note() == from and end.note() == to and start.harmonic == end.harmonic
+    }
   }
 }
 

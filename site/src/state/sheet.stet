@@ -5,8 +5,9 @@ import ../rules/score
 import ./player
 
 pub table Example | title: Str     | text: Str {
-  blues           | "Blues lick"   | "C3 Eb3 F3 F#3 G3 - Bb3 C4 - Bb3 G3 Gb3 F3 Eb3 C3 Bb2 C3 - -"
-  sad             | "Sad trombone" | "D4 - C#4 - C4 - B3 - - -"
+  blues           | "Blues lick"   | "C3~Eb3 F3~F#3~G3 - Bb3 C4 - Bb3 G3~Gb3~F3 Eb3~C3 Bb2 C3 - -"
+  sad             | "Sad trombone" | "D4 - ~ C#4 - ~ C4 - ~ B3 - - -"
+  glissando       | "Glissando"    | "F3 - ~ Bb3 - - -"
   saints          | "The Saints"   | "F3 A3 Bb3 C4 - - - . F3 A3 Bb3 C4 - A3 - F3 - A3 - G3 - - -"
   habanera        | "Habanera"     | "D4 C#4 C4 - B3 Bb3 A3 - G#3 G3 F3 E3 F3 G3 F3 E3 D3 -"
   taps            | "Taps"         | "F3 F3 Bb3 - - . F3 Bb3 D4 - - . Bb3 D4 F4 - - D4 Bb3 F3 - -"

@@ -50,7 +50,9 @@ view PhraseField() {
       on.focus={keys.notice_focus()}
       on.blur={keys.notice_focus()}
     ></textarea>
-    <small id="phrase-hint">"Write notes like Bb2 or F#3. A dash holds and a dot rests."</small>
+    <small id="phrase-hint">
+      "Write notes like Bb2 or F#3. A dash holds and a dot rests. F3~Bb3 asks for a smear, and F4@1 pins a note to position 1."
+    </small>
   </div>
 }
 

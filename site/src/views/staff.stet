@@ -34,7 +34,7 @@ pub view Staff(entry: Entry, sign: Accidental?, next: Written?, room: Headroom, 
         />
       }
       if has_clef { <Clef/> }
-      if entry.join == :smear and next is some(target) { <SmearLine from={entry} to={target}/> }
+      if entry.smear == :granted and next is some(target) { <SmearLine from={entry} to={target}/> }
       <NoteSymbol written={entry.written} sign={sign}/>
     </g>
   </svg>
