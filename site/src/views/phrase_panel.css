@@ -39,11 +39,11 @@ textarea {
 .transport label { flex: 1; color: var(--quiet); font-size: 0.8rem; }
 .transport input { flex: 1; width: 0; }
 
-.mistakes { color: #ffb4a9; font-size: 0.85rem; overflow-wrap: anywhere; }
-.mistakes:not(:has(p)) { position: absolute; }
+.mistakes, .refusals { color: #ffb4a9; font-size: 0.85rem; overflow-wrap: anywhere; }
+:is(.mistakes, .refusals):not(:has(p)) { position: absolute; }
 .invitation { padding: 2.5rem 0; color: var(--quiet); text-align: center; }
 
-.summary { display: flex; justify-content: space-between; gap: 1rem; margin: 0; }
+.summary { display: flex; flex-wrap: wrap; justify-content: space-between; gap: 0.4rem 1rem; margin: 0; }
 .summary div { display: flex; flex-direction: column-reverse; scroll-margin-top: 4rem; }
 dt { color: var(--quiet); font-size: 0.75rem; font-weight: 400; }
 dd { margin: 0; font: 700 1.5rem / 1.1 var(--font-heading); }

@@ -2,6 +2,7 @@
 import icons { Icon }
 import ../rules/performance
 import ../rules/phrase { Mistake }
+import ../rules/refusals
 import ../rules/score { Score }
 import ../state/player
 import ../state/sheet { Example }
@@ -9,6 +10,7 @@ import ./keys
 import ./score_list { ScoreList }
 
 const most_mistakes_shown = 3
+const most_refusals_shown = 6
 
 pub view PhrasePanel() {
   <section class="panel" aria-labelledby="phrase-title">
@@ -26,6 +28,7 @@ pub view PhrasePanel() {
     </div>
     <PhraseField/>
     <Mistakes mistakes={sheet.typed.mistakes} is_cut_short={sheet.typed.is_cut_short}/>
+    <Refusals reasons={refusals.all(sheet.planned.entries, sheet.typed.opens_with_smear)}/>
     <Transport/>
     if sheet.planned.entries.is_empty() {
       <p class="invitation">"Type a few notes to see where the slide should go."</p>
@@ -106,6 +109,18 @@ view Mistakes(mistakes: [Mistake], is_cut_short: Bool) {
   </div>
 }
 
+view Refusals(reasons: [Text]) {
+  shown = min(reasons.size, most_refusals_shown)
+
+  <div class="refusals" role="status">
+    for i, reason in reasons[..shown] key i { <p>{reason}</p> }
+    if reasons.size > shown {
+      others = (reasons.size - shown).with_noun("other request is", "other requests are")
+      <p>"{others} refused too."</p>
+    }
+  </div>
+}
+
 fn centimeters(millimeters: Int) -> Text { "{((millimeters + 5) / 10).with_commas()} cm" }
 
 view Summary(planned: Score) {
@@ -119,5 +134,11 @@ view Summary(planned: Score) {
       <dd>{centimeters(planned.travel_by_habit)}</dd>
     </div>
     <div><dt>"true smears"</dt><dd>"{planned.smear_count()}"</dd></div>
+    if planned.cost is some(cost) {
+      <div tabindex="0" data-tip="The travel beyond the least that the phrase takes with no requests">
+        <dt>"requests cost"</dt>
+        <dd>{centimeters(cost)}</dd>
+      </div>
+    }
   </dl>
 }
