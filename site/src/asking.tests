@@ -1,5 +1,5 @@
 // Pins and smears that are typed in the field.
-import test_tabs { BrowserTab, css, open_tab, wait }
+import test_tabs { BrowserTab, becomes_true, css, open_tab, wait }
 import ./helpers { QuietSpeaker, is_blowing, note, text }
 import ./sound/speaker { Speaker }
 
@@ -97,6 +97,40 @@ test "a long list of refusals ends with a count, and a ~ alone is explained" {
   expect refusals(tab)[6..] == ["14 other requests are refused too."]
   tab.type("Phrase", "~ . ~")
   expect refusals(tab) == ["The smear is refused, since the score has no notes."]
+}
+
+test "a pin and a smear each have a sign and words for whether they're granted" {
+  tab = typing("G3@4~Bb3@2~D4 C4")
+  for (target, sign, words) in [
+    ("#entry-0 .note", ".pinned", "G3 in position 4, on harmonic 4. It's pinned there."),
+    ("#entry-0 .join", ".granted", "G3 to B♭3 smears along harmonic 4. The smear is granted."),
+    ("#entry-1 .note", ".refused", "B♭3 in position 1, on harmonic 4. {refusals(tab)[0]}"),
+    (
+      "#entry-1 .join",
+      ".refused",
+      "B♭3 to D4 cracks here, but smears from position 5 to 1. {refusals(tab)[1]}",
+    ),
+  ] {
+    expect tab.is_visible(css("{target} {sign}")) and tab.name_of(css(target)) == words
+  }
+
+  expect tab.count(css(".score .request")) == 4
+  expect tab.name_of(css("#entry-2 .join")) == "D4 to C4 smears along harmonic 5"
+}
+
+test "a refused smear is in the score even where there's no mark" {
+  tab = typing("~ Bb2 ~ F3 ~ F3 ~ . G3 ~ C2 A3 ~")
+  expect tab.count(css(".score .refused")) == 6 and tab.count(css(".score .request")) == 6
+  for (entry, refusal) in [(0, 0), (2, 3), (3, 4), (4, 5)] {
+    expect tab.name_of(css("#entry-{entry} .stray")) == refusals(tab)[refusal]
+  }
+}
+
+test "a repeated note that requests put in another position says that the move cracks" {
+  tab = typing("C3~F3 F3~Bb3")
+  expect positions(tab) == "6 1 6 1" and tab.is_visible(css("#entry-1 .repeat"))
+  tab.click("F3 to F3 is the same note again, but cracks on the way to position 6")
+  expect becomes_true(2s, () => tab.count(css(".crack-label")) == 1)
 }
 
 test "Play and the staff smear only what's granted, and the marks show every true smear" {

@@ -57,6 +57,9 @@ test "each sign and each figure is beside its own label" {
     (".smear", "true smear"),
     (".elsewhere", "only in other positions"),
     (".crack", "cracks"),
+    (".pinned", "pinned"),
+    (".granted", "smear granted"),
+    (".refused", "request refused"),
   ] {
     row = ".legend li:nth-child({i + 1})"
     expect text(tab, row) == label and tab.count(css("{row} {sign}")) == 1

@@ -41,6 +41,7 @@ textarea {
 
 .mistakes, .refusals { color: #ffb4a9; font-size: 0.85rem; overflow-wrap: anywhere; }
 :is(.mistakes, .refusals):not(:has(p)) { position: absolute; }
+.refusals p + p { margin-top: 0.3rem; }
 .invitation { padding: 2.5rem 0; color: var(--quiet); text-align: center; }
 
 .summary { display: flex; flex-wrap: wrap; justify-content: space-between; gap: 0.4rem 1rem; margin: 0; }

@@ -34,7 +34,7 @@ pub view PhrasePanel() {
       <p class="invitation">"Type a few notes to see where the slide should go."</p>
     } else {
       <Summary planned={sheet.planned}/>
-      <ScoreList entries={sheet.planned.entries}/>
+      <ScoreList entries={sheet.planned.entries} opens_with_smear={sheet.typed.opens_with_smear}/>
     }
   </section>
 }

@@ -12,13 +12,13 @@
 li { margin: 0; }
 
 /* What's scrolled to has to clear the bar that has Stop in it. */
-li, button { scroll-margin-block: 4rem 0.5rem; }
+li, button, .stray { scroll-margin-block: 4rem 0.5rem; }
 
-.marks { display: flex; align-items: start; padding-left: 4px; }
+.marks { position: relative; display: flex; align-items: start; padding-left: 4px; }
 button { display: grid; justify-items: center; gap: 0; padding: 0; cursor: pointer; outline-offset: -2px; }
 button:hover { filter: brightness(1.25); }
 
-.note { flex: none; width: 32px; }
+.note { position: relative; flex: none; width: 32px; }
 .note small { color: var(--quiet); font-size: 0.72rem; line-height: 1.5; }
 
 .note b {
@@ -33,7 +33,7 @@ button:hover { filter: brightness(1.25); }
 
 [aria-current="true"] b { background: white; box-shadow: 0 0 12px 3px oklch(0.82 0.16 var(--hue)); }
 
-.join, .rest { flex: 1; height: 26px; align-items: center; }
+.join, .gap { flex: 1; display: grid; grid-template-rows: 26px 16px; place-items: center; }
 .rest { color: var(--quiet); font: italic 0.85rem / 26px var(--font-heading); text-align: center; }
 
 .smear, .elsewhere, .crack, .repeat { display: grid; place-items: center; height: 18px; }
@@ -43,6 +43,15 @@ button:hover { filter: brightness(1.25); }
 .crack { color: var(--crack); }
 .repeat { color: var(--quiet); }
 svg { width: 18px; fill: none; stroke: currentColor; stroke-linecap: round; }
+
+/* Each answer to a request has its own shape, so none depends on its color. */
+.request { display: grid; place-items: center; width: 15px; height: 15px; color: var(--night); }
+.request :global(svg) { width: 11px; height: 11px; stroke-width: 3.5; }
+.pinned, .granted { border-radius: 50%; background: var(--ink); }
+.pinned :global(svg) { fill: currentColor; stroke-width: 2.5; }
+.refused { border-radius: 3px; background: var(--crack); }
+.note .request { position: absolute; top: -7px; right: -5px; box-shadow: 0 0 0 1.5px var(--panel); }
+.opening { position: absolute; top: 5px; left: -16px; display: grid; }
 
 .legend {
   --hue: 84;

@@ -2,7 +2,7 @@
 import icons { Icon }
 import ../rules/notation
 import ../rules/performance
-import ../rules/phrase { Written }
+import ../rules/refusals
 import ../rules/score { Entry }
 import ../rules/smears { Join }
 import ../state/player
@@ -11,13 +11,13 @@ import ./staff { Staff }
 
 const notes_in_a_row = 5
 
-pub view ScoreList(entries: [Entry]) {
+pub view ScoreList(entries: [Entry], opens_with_smear: Bool) {
   room = staff.headroom(entries)
   signs = notation.signs(entries.map(entry => entry.written))
 
   <ol class="score" aria-label="Suggested positions" style.--columns={notes_in_a_row}>
     for i, entry in entries key i {
-      next = entries.get(i + 1)?.written
+      next = entries.get(i + 1)
       <li
         id="entry-{i}"
         aria-current={player.current_entry == i}
@@ -26,20 +26,27 @@ pub view ScoreList(entries: [Entry]) {
         <Staff
           entry={entry}
           sign={signs[i]}
-          next={next}
+          next={next?.written}
           room={room}
           has_clef={i % notes_in_a_row == 0}
         />
         <div class="marks">
+          if i == 0 and opens_with_smear {
+            <span class="opening"><StraySmear why={refusals.of_opening_smear(entries)}/></span>
+          }
           <PositionMark entry={entry} on.click={player.perform(performance.of_note(entries, i))}/>
           if entry.join is some(join) and next is some(target) {
             <JoinMark
               join={join}
-              description={describe(join, entry, target)}
+              from={entry}
+              to={target}
               on.click={player.perform(performance.of_join(entries, i))}
             />
-          } else if entry.written.rests > 0 {
-            <span class="rest">"rest"</span>
+          } else {
+            <div class="gap">
+              if entry.written.rests > 0 { <span class="rest">"rest"</span> }
+              if refusals.of_smear(entry, next) is some(why) { <StraySmear why={why}/> }
+            </div>
           }
         </div>
       </li>
@@ -48,20 +55,28 @@ pub view ScoreList(entries: [Entry]) {
   <Legend/>
 }
 
-view PositionMark(entry: Entry, ...button) {
+fn describe_note(entry: Entry) -> Text {
   name = entry.written.spelling.name()
-  description = "{name} in position {entry.spot.position}, on harmonic {entry.spot.harmonic}"
+  place = "{name} in position {entry.spot.position}, on harmonic {entry.spot.harmonic}"
+  if refusals.of_pin(entry) is some(why) { return "{place}. {why}" }
+  if entry.is_pinned() { "{place}. It's pinned there." } else { place }
+}
+
+view PositionMark(entry: Entry, ...button) {
+  description = describe_note(entry)
 
   <button class="plain note" aria-label={description} data-tip={description} ...>
     <b>"{entry.spot.position}"</b>
-    <small>{name}</small>
+    <small>{entry.written.spelling.name()}</small>
+    if entry.is_pinned() { <PinnedSign/> } else if entry.has_refused_pin() { <RefusedSign/> }
   </button>
 }
 
-fn describe(join: Join, from: Entry, to: Written) -> Text {
-  move = "{from.written.spelling.name()} to {to.spelling.name()}"
+fn describe_move(join: Join, from: Entry, to: Entry) -> Text {
+  move = "{from.written.spelling.name()} to {to.written.spelling.name()}"
   match join {
-    :repeat => "{move} is the same note again"
+    :repeat if from.spot == to.spot => "{move} is the same note again"
+    :repeat => "{move} is the same note again, but cracks on the way to position {to.spot.position}"
     :smear => "{move} smears along harmonic {from.spot.harmonic}"
     :elsewhere(other) =>
       "{move} cracks here, but smears from position {other.from.position} to {other.to.position}"
@@ -69,7 +84,15 @@ fn describe(join: Join, from: Entry, to: Written) -> Text {
   }
 }
 
-view JoinMark(join: Join, description: Str, ...button) {
+fn describe_mark(join: Join, from: Entry, to: Entry) -> Text {
+  move = describe_move(join, from, to)
+  if refusals.of_smear(from, to) is some(why) { return "{move}. {why}" }
+  if from.smear == :granted { "{move}. The smear is granted." } else { move }
+}
+
+view JoinMark(join: Join, from: Entry, to: Entry, ...button) {
+  description = describe_mark(join, from, to)
+
   <button class="plain join" aria-label={description} data-tip={description} ...>
     match join {
       :repeat => <span class="repeat"><Icon name={icons.equal}/></span>
@@ -77,7 +100,13 @@ view JoinMark(join: Join, description: Str, ...button) {
       :elsewhere(_) => <ElsewhereSign/>
       :crack => <CrackSign/>
     }
+    if from.smear == :granted { <GrantedSign/> } else if from.smear != :unasked { <RefusedSign/> }
   </button>
+}
+
+// A smear that doesn't join two notes has no mark to go under.
+view StraySmear(why: Str) {
+  <span class="stray" role="img" tabindex="0" aria-label={why} data-tip={why}><RefusedSign/></span>
 }
 
 view Wave() {
@@ -90,11 +119,20 @@ view ElsewhereSign() { <span class="elsewhere"><Wave/></span> }
 
 view CrackSign() { <span class="crack"><Icon name={icons.zap}/></span> }
 
+view PinnedSign() { <span class="request pinned"><Icon name={icons.pin}/></span> }
+
+view GrantedSign() { <span class="request granted"><Icon name={icons.check}/></span> }
+
+view RefusedSign() { <span class="request refused"><Icon name={icons.x}/></span> }
+
 view Legend() {
   <ul class="legend" aria-label="What the marks mean">
     <li><SmearSign/>"true smear"</li>
     <li><ElsewhereSign/>"only in other positions"</li>
     <li><CrackSign/>"cracks"</li>
+    <li><PinnedSign/>"pinned"</li>
+    <li><GrantedSign/>"smear granted"</li>
+    <li><RefusedSign/>"request refused"</li>
   </ul>
   <p class="hint">
     "A number is a slide position, in its harmonic's color. Press one to hear its note, or press a mark to hear that move tried in one breath."
