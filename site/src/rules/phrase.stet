@@ -42,6 +42,8 @@ pub type Written {
   pub readonly rests: Int = 0,
   pub readonly pin: Int? = none,
   pub readonly asks_smear: Bool = false,
+  // Which of the text's words it was read from.
+  pub readonly place: Size = 0,
 }
   // The name that's shown is the name of the note that's played.
   claim @note == @spelling.number()
@@ -103,7 +105,7 @@ pub fn read(text: Str) -> Phrase {
     } else if word is "-" | "." {
       phrase.add_beat(word == ".")
     } else if notes_tried < most_notes {
-      phrase.add_note(word)
+      phrase.add_note(word, at)
       notes_tried += 1
     } else {
       return Phrase { ..phrase, is_cut_short: true }
@@ -132,6 +134,19 @@ fn words(text: Str) -> List<Text> {
   var found = List<Text>()
   for word in spaced.words() { found.push(word) }
   found
+}
+
+// The bytes at which a note that was read from this text begins and ends.
+pub fn span(text: Str, written: Written) -> (Int, Int) {
+  var start = 0, end = 0
+  for word in words(text)[..written.place + 1] {
+    // Only these may have been typed some other way, and no other word can match among them.
+    if word is "-" | "." { continue }
+    start = end + (text[end..].find_bytes(word) else panic("a word comes from its text"))
+    end = start + word.size
+  }
+
+  (start, end)
 }
 
 // A hold lengthens whatever came just before it, whether that's a note or a rest.
@@ -164,7 +179,7 @@ spec fn is_true_of(fault: Fault, spelling: Spelling?) -> Bool {
   }
 }
 
-fn Phrase.add_note(edit self, word: Str) {
+fn Phrase.add_note(edit self, word: Str, place: Size) {
   spec spelling = spell(cut_pin(word).0, (old @notes).last()?.note else middle_of_range)
 
   proved require @notes.size + @mistakes.size < most_notes and word != "-"
@@ -182,7 +197,7 @@ fn Phrase.add_note(edit self, word: Str) {
     return
   }
 
-  @notes.push(written)
+  @notes.push(Written { ..written, place })
 }
 
 fn read_note(word: Str, near: Note) -> Written {
