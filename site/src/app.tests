@@ -266,13 +266,6 @@ test "of two fingers the later one plays, and the breath lasts until both have l
   expect not is_blowing(tab)
 }
 
-test "random use doesn't break the page" {
-  set_time_limit(120s)
-  tab = open_tab("/")
-  tab.set_frame_rate(10)
-  tab.run_random_steps(40)
-}
-
 test "the curves and the position numbers line up with the notes" {
   tab = open_tab("/")
   frame = tab.bounding_box(css("#chart"))

@@ -1,6 +1,6 @@
 // Pins and smears that are typed in the field.
 import test_tabs { BrowserTab, becomes_true, css, open_tab, wait }
-import ./helpers { QuietSpeaker, is_blowing, note, text }
+import ./helpers { QuietSpeaker, is_blowing, note, positions, text }
 import ./sound/speaker { Speaker }
 
 with test_tabs, Speaker = QuietSpeaker {}
@@ -10,8 +10,6 @@ fn typing(phrase: Str) -> BrowserTab {
   tab.type("Phrase", phrase)
   tab
 }
-
-fn positions(tab: BrowserTab) -> Text { tab.texts(css(".score .note b")).join(" ") }
 
 fn refusals(tab: BrowserTab) -> List<Text> { tab.texts(css(".refusals p")) }
 

@@ -11,6 +11,8 @@ pub QuietSpeaker is Speaker {
 
 pub fn text(tab: BrowserTab, selector: Str) -> Text { tab.texts(css(selector)).join(" | ") }
 
+pub fn positions(tab: BrowserTab) -> Text { tab.texts(css(".score .note b")).join(" ") }
+
 pub fn is_blowing(tab: BrowserTab) -> Bool { text(tab, ".readout .state b") != "Silent" }
 
 pub fn note(tab: BrowserTab) -> Text { text(tab, ".readout .name") }

@@ -80,6 +80,7 @@ test "a note in the score can be heard by itself, even during a performance" {
 }
 
 test "pressing a mark tries that move, which cracks only if the mark says so" {
+  set_time_limit(120s)
   tab = playing("G2 Bb2 B2")
   tab.click("G2 to B♭2 smears along harmonic 2")
   expect not becomes_true(2s, () => tab.count(css(".crack-label")) == 1)

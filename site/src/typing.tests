@@ -11,7 +11,7 @@ type Step = go_to_field | use_button | use_slider | press_chart | escape | wande
 
 // Passes over each part of the page, for long enough to open its tooltip, and ends on the chart.
 fn wander(tab: BrowserTab) {
-  for part in [".examples", ".summary [data-tip]", ".score li:first-child .note", ".force"] {
+  for part in [".examples", ".summary div:nth-child(2)", ".score li:first-child .note", ".force"] {
     tab.hover(css(part))
     wait(400ms)
   }
@@ -104,7 +104,7 @@ test "the field keeps the keys while another window is in front" {
 test "Escape leaves the field even while a tooltip is open" {
   tab = open_tab("/")
   tab.focus("Phrase")
-  tab.hover(css(".summary [data-tip]"))
+  tab.hover(css(".summary div:nth-child(2)"))
   wait(400ms)
   expect tab.is_visible(css("[role=tooltip]"))
   tab.press("escape")

@@ -4,10 +4,10 @@ import ./score { Entry }
 import ./spots
 
 table explanation(reason: Reason) -> Str {
-  :not_joined => "there's a rest or a mistake between them"
-  :same_pitch => "they have the same pitch"
+  :not_joined  => "there's a rest or a mistake between them"
+  :same_pitch  => "they have the same pitch"
   :no_harmonic => "no harmonic reaches both"
-  :conflict => "no positions allow it while keeping the pins and the earlier smears"
+  :conflict    => "no positions allow it while keeping the pins and the earlier smears"
 }
 
 pub fn of_pin(entry: Entry) -> Text? {

@@ -1,7 +1,9 @@
 // The phrase that's been typed, and the score that follows from it.
 import router
+import ../rules/edits
 import ../rules/phrase
 import ../rules/score
+import ../rules/spots { Position }
 import ./player
 
 pub table Example | title: Str     | text: Str {
@@ -21,10 +23,20 @@ pub live text: Text =
 pub live typed = phrase.read(@text)
 pub live planned = score.plan(@typed.notes) else panic("a phrase only keeps playable notes")
 
-// For Back, a run of typing is one step, and each example is another.
+// For Back, a run of typing is one step, and each example or choice in the score is another.
 pub fn write(new_text: Str) { router.step("?#phrase={new_text}", name: "typing") }
 
 pub fn choose(example: Example) { router.step("?#phrase={example.text}") }
+
+pub fn pin(note: Int, position: Position?) {
+  changed = edits.with_pin(@text, @typed.notes[note], position)
+  if changed != @text { router.step("?#phrase={changed}") }
+}
+
+pub fn toggle_smear(from: Int) {
+  changed = edits.with_smear_toggled(@text, @typed.notes[from], @typed.notes[from + 1])
+  router.step("?#phrase={changed}")
+}
 
 task stop_when_changed {
   restart on @text

@@ -135,7 +135,10 @@ view Summary(planned: Score) {
     </div>
     <div><dt>"true smears"</dt><dd>"{planned.smear_count()}"</dd></div>
     if planned.cost is some(cost) {
-      <div tabindex="0" data-tip="The travel beyond the least that the phrase takes with no requests">
+      <div
+        tabindex="0"
+        data-tip="The travel beyond the least that the phrase takes with no requests"
+      >
         <dt>"requests cost"</dt>
         <dd>{centimeters(cost)}</dd>
       </div>

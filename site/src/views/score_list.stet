@@ -1,11 +1,14 @@
 // The score: each note on a staff, above its slide position and the mark that leads to the next.
 import icons { Icon }
+import widgets/menus
 import ../rules/notation
 import ../rules/performance
 import ../rules/refusals
 import ../rules/score { Entry }
 import ../rules/smears { Join }
 import ../state/player
+import ../state/sheet
+import ./choices { PinChoices, SmearChoice }
 import ./colors { hue }
 import ./staff { Staff }
 
@@ -34,14 +37,9 @@ pub view ScoreList(entries: [Entry], opens_with_smear: Bool) {
           if i == 0 and opens_with_smear {
             <span class="opening"><StraySmear why={refusals.of_opening_smear(entries)}/></span>
           }
-          <PositionMark entry={entry} on.click={player.perform(performance.of_note(entries, i))}/>
+          <PositionMark at={i} entry={entry}/>
           if entry.join is some(join) and next is some(target) {
-            <JoinMark
-              join={join}
-              from={entry}
-              to={target}
-              on.click={player.perform(performance.of_join(entries, i))}
-            />
+            <JoinMark at={i} join={join} from={entry} to={target}/>
           } else {
             <div class="gap">
               if entry.written.rests > 0 { <span class="rest">"rest"</span> }
@@ -62,14 +60,25 @@ fn describe_note(entry: Entry) -> Text {
   if entry.is_pinned() { "{place}. It's pinned there." } else { place }
 }
 
-view PositionMark(entry: Entry, ...button) {
+view PositionMark(at: Int, entry: Entry) {
+  name = entry.written.spelling.name()
   description = describe_note(entry)
 
-  <button class="plain note" aria-label={description} data-tip={description} ...>
-    <b>"{entry.spot.position}"</b>
-    <small>{entry.written.spelling.name()}</small>
-    if entry.is_pinned() { <PinnedSign/> } else if entry.has_refused_pin() { <RefusedSign/> }
-  </button>
+  <menus.Popover
+    popup_label="Position of {name}"
+    popup_class="offer"
+    class="plain note"
+    aria-label={description}
+    data-tip={description}
+    on.click={player.perform(performance.of_note(sheet.planned.entries, at))}
+  >
+    view label() {
+      <b>"{entry.spot.position}"</b>
+      <small>{name}</small>
+      if entry.is_pinned() { <PinnedSign/> } else if entry.has_refused_pin() { <RefusedSign/> }
+    }
+    <PinChoices at={at} entry={entry}/>
+  </menus.Popover>
 }
 
 fn describe_move(join: Join, from: Entry, to: Entry) -> Text {
@@ -90,18 +99,28 @@ fn describe_mark(join: Join, from: Entry, to: Entry) -> Text {
   if from.smear == :granted { "{move}. The smear is granted." } else { move }
 }
 
-view JoinMark(join: Join, from: Entry, to: Entry, ...button) {
+view JoinMark(at: Int, join: Join, from: Entry, to: Entry) {
   description = describe_mark(join, from, to)
 
-  <button class="plain join" aria-label={description} data-tip={description} ...>
-    match join {
-      :repeat => <span class="repeat"><Icon name={icons.equal}/></span>
-      :smear => <SmearSign/>
-      :elsewhere(_) => <ElsewhereSign/>
-      :crack => <CrackSign/>
+  <menus.Popover
+    popup_label="Smear from {from.written.spelling.name()} to {to.written.spelling.name()}"
+    popup_class="offer"
+    class="plain join"
+    aria-label={description}
+    data-tip={description}
+    on.click={player.perform(performance.of_join(sheet.planned.entries, at))}
+  >
+    view label() {
+      match join {
+        :repeat => <span class="repeat"><Icon name={icons.equal}/></span>
+        :smear => <SmearSign/>
+        :elsewhere(_) => <ElsewhereSign/>
+        :crack => <CrackSign/>
+      }
+      if from.smear == :granted { <GrantedSign/> } else if from.smear != :unasked { <RefusedSign/> }
     }
-    if from.smear == :granted { <GrantedSign/> } else if from.smear != :unasked { <RefusedSign/> }
-  </button>
+    <SmearChoice at={at} from={from} to={to}/>
+  </menus.Popover>
 }
 
 // A smear that doesn't join two notes has no mark to go under.
@@ -119,11 +138,17 @@ view ElsewhereSign() { <span class="elsewhere"><Wave/></span> }
 
 view CrackSign() { <span class="crack"><Icon name={icons.zap}/></span> }
 
-view PinnedSign() { <span class="request pinned"><Icon name={icons.pin}/></span> }
+view PinnedSign() {
+  <span class="request pinned"><Icon name={icons.pin}/></span>
+}
 
-view GrantedSign() { <span class="request granted"><Icon name={icons.check}/></span> }
+view GrantedSign() {
+  <span class="request granted"><Icon name={icons.check}/></span>
+}
 
-view RefusedSign() { <span class="request refused"><Icon name={icons.x}/></span> }
+view RefusedSign() {
+  <span class="request refused"><Icon name={icons.x}/></span>
+}
 
 view Legend() {
   <ul class="legend" aria-label="What the marks mean">
@@ -135,6 +160,6 @@ view Legend() {
     <li><RefusedSign/>"request refused"</li>
   </ul>
   <p class="hint">
-    "A number is a slide position, in its harmonic's color. Press one to hear its note, or press a mark to hear that move tried in one breath."
+    "A number is a slide position, in its harmonic's color. Press one to hear its note or pin it. Press a mark to hear that move tried in one breath, or to ask for the smear."
   </p>
 }
