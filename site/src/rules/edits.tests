@@ -1,29 +1,20 @@
 import random
 
-fn pinned(text: Str, i: Int, pin: Position?) -> Text {
-  with_pin(text, phrase.read(text).notes[i], pin)
-}
-
-fn toggled(text: Str, i: Int) -> Text {
-  notes = phrase.read(text).notes
-  with_smear_toggled(text, notes[i], notes[i + 1])
-}
-
 test "a pin is added, changed or dropped on its own note" {
-  expect pinned("f3, Bb | D4 -", 0, 6) == "f3@6, Bb | D4 -"
-  expect pinned("B♭3@2—…b♭@1~B♭3", 1, 5) == "B♭3@2—…b♭@5~B♭3"
-  expect pinned("F3@9 F3@9", 1, none) == "F3@9 F3"
+  expect with_pin("f3, Bb | D4 -", 0, 6) == "f3@6, Bb | D4 -"
+  expect with_pin("B♭3@2—…b♭@1~B♭3", 1, 5) == "B♭3@2—…b♭@5~B♭3"
+  expect with_pin("F3@9 F3@9", 1, none) == "F3@9 F3"
 }
 
 test "a mistake that looks like the note is left alone" {
-  expect pinned("F3F3 F3@ F3", 0, 1) == "F3F3 F3@ F3@1"
-  expect pinned("E2 Eb G3 Eb", 2, 3) == "E2 Eb G3 Eb@3"
+  expect with_pin("F3F3 F3@ F3", 0, 1) == "F3F3 F3@ F3@1"
+  expect with_pin("E2 Eb G3 Eb", 2, 3) == "E2 Eb G3 Eb@3"
 }
 
 test "asking for a smear adds one ~, and dropping it removes every one" {
-  expect toggled("f3@6, Bb | D4 -", 0) == "f3@6, ~Bb | D4 -"
-  expect toggled("~F3 ~-~\n~G3~A3", 0) == "~F3 -\nG3~A3"
-  expect toggled("F~~G~A", 0) == "F G~A"
+  expect with_smear_toggled("f3@6, Bb | D4 -", 0) == "f3@6, ~Bb | D4 -"
+  expect with_smear_toggled("~F3 ~-~\n~G3~A3", 0) == "~F3 -\nG3~A3"
+  expect with_smear_toggled("F~~G~A", 0) == "F G~A"
 }
 
 fn any_text(edit rng: random.Rng) -> Text {
@@ -68,18 +59,18 @@ test "a choice changes only that request, in any text" {
       pin = Position.of(rng.below(9))
       var expected = copy before
       expected[i].pin = pin.map(position => Int(position))
-      expect heard(pinned(text, i, pin)) == expected
-      (removed, added) = difference(text, pinned(text, i, pin))
+      expect heard(with_pin(text, i, pin)) == expected
+      (removed, added) = difference(text, with_pin(text, i, pin))
       expect removed.size <= 2 and added.size <= 2
 
       if note.rests > 0 or i + 1 == before.size { continue }
       expected = copy before
       expected[i].asks_smear = not note.asks_smear
-      changed = toggled(text, i)
+      changed = with_smear_toggled(text, i)
       expect heard(changed) == expected
       expect changed.replace("~", "") == text.replace("~", "")
         or difference(text, changed) is ("~" | "~~" | "~~~" | "~~~~", " ")
-      expect note.asks_smear or toggled(changed, i) == text
+      expect note.asks_smear or with_smear_toggled(changed, i) == text
     }
   }
 }

@@ -42,8 +42,6 @@ pub type Written {
   pub readonly rests: Int = 0,
   pub readonly pin: Int? = none,
   pub readonly asks_smear: Bool = false,
-  // Which of the text's words it was read from.
-  pub readonly place: Size = 0,
 }
   // The name that's shown is the name of the note that's played.
   claim @note == @spelling.number()
@@ -65,7 +63,11 @@ pub type Phrase {
   pub readonly is_cut_short: Bool = false,
   // There's a "~" with no note before it.
   pub readonly opens_with_smear: Bool = false,
+  // Which of the text's words each note was read from. It's kept apart from the notes, which the
+  // page would otherwise redraw whenever a word is typed ahead of them.
+  places: List<Size> = [],
 }
+  claim @places.size == @notes.size
   claim every written in @notes { spots.is_playable(written.note) }
   // Wherever its text came from, it's never too much to plan and draw.
   claim @notes.size + @mistakes.size <= most_notes
@@ -136,10 +138,10 @@ fn words(text: Str) -> List<Text> {
   found
 }
 
-// The bytes at which a note that was read from this text begins and ends.
-pub fn span(text: Str, written: Written) -> (Int, Int) {
+// The bytes at which a note begins and ends, in the text that the phrase was read from.
+pub fn Phrase.span(self, text: Str, note: Int) -> (Int, Int) {
   var start = 0, end = 0
-  for word in words(text)[..written.place + 1] {
+  for word in words(text)[..@places[note] + 1] {
     // Only these may have been typed some other way, and no other word can match among them.
     if word is "-" | "." { continue }
     start = end + (text[end..].find_bytes(word) else panic("a word comes from its text"))
@@ -197,7 +199,8 @@ fn Phrase.add_note(edit self, word: Str, place: Size) {
     return
   }
 
-  @notes.push(Written { ..written, place })
+  @notes.push(written)
+  @places.push(place)
 }
 
 fn read_note(word: Str, near: Note) -> Written {

@@ -29,12 +29,12 @@ pub fn write(new_text: Str) { router.step("?#phrase={new_text}", name: "typing")
 pub fn choose(example: Example) { router.step("?#phrase={example.text}") }
 
 pub fn pin(note: Int, position: Position?) {
-  changed = edits.with_pin(@text, @typed.notes[note], position)
+  changed = edits.with_pin(@text, note, position)
   if changed != @text { router.step("?#phrase={changed}") }
 }
 
 pub fn toggle_smear(from: Int) {
-  changed = edits.with_smear_toggled(@text, @typed.notes[from], @typed.notes[from + 1])
+  changed = edits.with_smear_toggled(@text, from)
   router.step("?#phrase={changed}")
 }
 
