@@ -56,10 +56,27 @@ pub fn Performance.advance(edit self, milliseconds: F64) -> Pose? {
   gesture.pose(1.0)
 }
 
+// After the lead-in, each note is blown at its spot and then moves to the next note's. The breath
+// lasts through that move just if the smear is granted.
+spec fn plays_entry(gestures: [Gesture], entries: [Entry], i: Int) -> Bool {
+  require 0 <= i < entries.size and 2 * i + 2 < gestures.size
+
+  (held, move, here) = (gestures[2 * i + 1], gestures[2 * i + 2], entries[i].spot)
+  (held.from, held.to, held.is_blowing) == (here, here, true)
+    and (move.from, move.to) == (here, entries.get(i + 1)?.spot else here)
+    and move.is_blowing == (entries[i].smear == :granted)
+}
+
 // Smears just the granted smears, and tongues every other note.
 pub fn of_score(entries: [Entry]) -> Performance {
+  claim result.gestures.size == if entries.is_empty() { 0 } else { 1 + 2 * entries.size }
+  claim every i in 0..entries.size { plays_entry(result.gestures, entries, i) }
+
   var gestures = List<Gesture>()
   for i, entry in entries {
+    invariant gestures.size == if i == 0 { 0 } else { 1 + 2 * i }
+    invariant every done in 0..i { plays_entry(gestures, entries, done) }
+
     here = entry.spot
     next = entries.get(i + 1)?.spot else here
     length = F64(entry.written.beats) * beat

@@ -81,6 +81,7 @@ pub fn read(text: Str) -> Phrase {
 
   // The text can come from a link, and a panic here would blank the page.
   claim never panics
+  claim terminates
 
   // Each word but a "~" has its beat, up to the one that would be a note too many.
   claim result.is_cut_short == (note_count(typed) > most_notes)

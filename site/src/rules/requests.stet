@@ -15,18 +15,23 @@ pub spec fn has_granted_pin(written: Written) -> Bool {
   any spot: Spot { spot.note() == written.note and written.pin == spot.position }
 }
 
+spec fn suits(spot: Spot, written: Written) -> Bool {
+  spot.note() == written.note and if has_granted_pin(written) { written.pin == spot.position }
+}
+
 // The path plays the notes, and keeps every granted pin and each smear that the verdicts grant.
 pub spec fn keeps(path: [Spot], notes: [Written], verdicts: [Verdict]) -> Bool {
   path.size == notes.size
-    and (every i, written in notes {
-      path[i].note() == written.note
-        and if has_granted_pin(written) { written.pin == path[i].position }
-    })
+    and (every i, written in notes { suits(path[i], written) })
     and every i, verdict in verdicts {
       if verdict == :granted {
         i + 1 < path.size and path[i].harmonic == path[i + 1].harmonic
       }
     }
+}
+
+spec fn can_be_kept(notes: [Written], verdicts: [Verdict]) -> Bool {
+  any path: List<Spot> { keeps(path, notes, verdicts) }
 }
 
 // The verdict on the smear that comes next after those that are decided.
@@ -41,11 +46,7 @@ pub spec fn verdict_due(notes: [Written], decided: [Verdict]) -> Verdict {
     return :refused(:no_harmonic)
   }
 
-  is_possible = any path: List<Spot> {
-    keeps(path, notes, decided) and path[at].harmonic == path[at + 1].harmonic
-  }
-
-  if is_possible { :granted } else { :refused(:conflict) }
+  if can_be_kept(notes, decided + [:granted]) { :granted } else { :refused(:conflict) }
 }
 
 pub fn granted_pin(written: Written) -> Position? {
@@ -65,37 +66,170 @@ pub fn decide(notes: [Written]) -> List<Verdict> {
   claim every i, verdict in result { verdict == verdict_due(notes, result[..i]) }
 
   // The requests that are granted never clash.
-  claim any path: List<Spot> { keeps(path, notes, result) }
+  claim can_be_kept(notes, result)
 
   // A run of smears stays on one rung, so it's enough to know the spots left to its latest note.
-  var verdicts = List<Verdict>(), left = List<Spot>()
-  for at, written in notes {
-    choices = pinned(written).spots()
-    left = if verdicts.last() == :granted { on_rungs_of(left, choices) } else { choices }
-    verdicts.push(judge(written, notes.get(at + 1), left))
+  var verdicts = List<Verdict>(), left = choices(notes, 0)
+  proof starts_free(notes)
+  for at in 0..notes.size {
+    invariant verdicts.size == at and can_be_kept(notes, verdicts)
+    invariant every i, verdict in verdicts { verdict == verdict_due(notes, verdicts[..i]) }
+    invariant if at < notes.size { are_left(left, notes, verdicts) }
+
+    next = choices(notes, at + 1)
+    smeared = on_rungs_of(left, next)
+    verdict = judge(notes[at], notes.get(at + 1), not smeared.is_empty())
+    proof carries_on(notes, verdicts, left, next, smeared)
+    prove verdict == verdict_due(notes, verdicts)
+    verdicts.push(verdict)
+    left = if verdict == :granted { smeared } else { next }
   }
 
   verdicts
 }
 
+// The spots that a note's pin leaves it. There are none past the end of the phrase.
+fn choices(notes: [Written], at: Int) -> List<Spot> {
+  claim every spot: Spot {
+    result.has(spot) == (notes.get(at) is some(written) and suits(spot, written))
+  }
+
+  pinned(notes.get(at) else return []).spots()
+}
+
 fn on_rungs_of(starts: [Spot], ends: [Spot]) -> List<Spot> {
+  claim every end: Spot {
+    result.has(end) == (ends.has(end) and any start in starts { start.harmonic == end.harmonic })
+  }
+
   ends.filter(end => starts.any(start => start.harmonic == end.harmonic))
 }
 
-fn judge(from: Written, following: Written?, starts: [Spot]) -> Verdict {
+fn judge(from: Written, following: Written?, is_possible: Bool) -> Verdict {
   if not from.asks_smear { return :unasked }
   to = following else return :refused(:not_joined)
   if from.rests > 0 { return :refused(:not_joined) }
   if from.note == to.note { return :refused(:same_pitch) }
   if smears.find(from.note, to.note) is none { return :refused(:no_harmonic) }
-  if on_rungs_of(starts, pinned(to).spots()).is_empty() { :refused(:conflict) } else { :granted }
+  if is_possible { :granted } else { :refused(:conflict) }
 }
 
 // What the route has to do, to keep every granted request.
 pub fn goals(notes: [Written], verdicts: [Verdict]) -> List<Goal> {
-  require verdicts.size == notes.size
+  proved require verdicts.size == notes.size and verdicts.last() != :granted
+
+  claim every path: List<Spot> { route.meets(path, result) == keeps(path, notes, verdicts) }
 
   List.filled_by(notes.size, i => {
     Goal { ..pinned(notes[i]), is_smeared_into: i > 0 and verdicts[i - 1] == :granted }
   })
+}
+
+// The rest is the proof of `decide`.
+
+// These are just the spots that the first undecided note can have, with the rest of the phrase
+// kept.
+spec fn are_left(left: [Spot], notes: [Written], decided: [Verdict]) -> Bool {
+  decided.size < notes.size
+    and (every spot in left {
+      any path: List<Spot> { keeps(path, notes, decided) and path[decided.size] == spot }
+    })
+    and every path: List<Spot> {
+      if keeps(path, notes, decided) { left.has(path[decided.size]) }
+    }
+}
+
+// A note that no granted smear touches can go to any spot that suits it.
+proof fn can_move(path: List<Spot>, notes: [Written], decided: [Verdict], at: Int, spot: Spot) {
+  require keeps(path, notes, decided) and decided.size <= at < notes.size
+  require suits(spot, notes[at]) and (at == 0 or at > decided.size)
+  claim any moved: List<Spot> {
+    keeps(moved, notes, decided) and moved == path.with_item_at(at, spot)
+  }
+
+  prove keeps(path.with_item_at(at, spot), notes, decided)
+}
+
+spec fn any_path(notes: [Written]) -> [Spot] {
+  require every written in notes { spots.is_playable(written.note) }
+  claim keeps(result, notes, [])
+
+  last = notes.last() else return []
+  any_path(notes[..notes.size - 1]) + [first_choice(last)]
+}
+
+fn first_choice(written: Written) -> Spot {
+  proved require spots.is_playable(written.note)
+  claim suits(result, written)
+
+  pinned(written).spots()[0]
+}
+
+proof fn starts_free(notes: [Written]) {
+  require every written in notes { spots.is_playable(written.note) }
+  claim can_be_kept(notes, [])
+  claim if notes.size > 0 { are_left(choices(notes, 0), notes, []) }
+
+  path = any_path(notes)
+  prove keeps(path, notes, [])
+  prove every spot in choices(notes, 0) {
+    any moved: List<Spot> { keeps(moved, notes, []) and moved[0] == spot }
+  } by {
+    can_move(path, notes, [], 0, spot)
+  }
+}
+
+proof fn carries_on(
+  notes: [Written],
+  decided: [Verdict],
+  left: [Spot],
+  next: [Spot],
+  smeared: [Spot],
+) {
+  require can_be_kept(notes, decided) and are_left(left, notes, decided)
+  require every spot: Spot {
+    next.has(spot) == (notes.get(decided.size + 1) is some(written) and suits(spot, written))
+  }
+
+  require every end: Spot {
+    smeared.has(end) == (next.has(end) and any start in left { start.harmonic == end.harmonic })
+  }
+
+  claim smeared.is_empty() == not can_be_kept(notes, decided + [:granted])
+  claim if decided.size + 1 < notes.size { are_left(smeared, notes, decided + [:granted]) }
+  claim every verdict: Verdict {
+    if verdict != :granted {
+      can_be_kept(notes, decided + [verdict])
+        and if decided.size + 1 < notes.size { are_left(next, notes, decided + [verdict]) }
+    }
+  }
+
+  at = decided.size
+  prove every path: List<Spot> {
+    every verdict: Verdict {
+      keeps(path, notes, decided + [verdict])
+        == (keeps(path, notes, decided)
+          and if verdict == :granted {
+            at + 1 < notes.size and path[at].harmonic == path[at + 1].harmonic
+          })
+    }
+  }
+
+  prove every path: List<Spot> {
+    if keeps(path, notes, decided) {
+      every end in next {
+        any moved: List<Spot> {
+          keeps(moved, notes, decided) and moved[at] == path[at] and moved[at + 1] == end
+        }
+      }
+    }
+  } by {
+    prove every end in next {
+      any moved: List<Spot> {
+        keeps(moved, notes, decided) and moved[at] == path[at] and moved[at + 1] == end
+      }
+    } by {
+      can_move(path, notes, decided, at + 1, end)
+    }
+  }
 }

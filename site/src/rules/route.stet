@@ -5,7 +5,11 @@ import ./spots { Position, Spot }
 // A note, and how it has to be played.
 pub data Goal { note: Note, position: Position? = none, is_smeared_into: Bool = false }
 
-pub fn freely(tune: [Note]) -> List<Goal> { tune.map(note => Goal { note }) }
+pub fn freely(tune: [Note]) -> List<Goal> {
+  claim every path: List<Spot> { meets(path, result) == plays(path, tune) }
+
+  tune.map(note => Goal { note })
+}
 
 pub fn Goal.allows(self, spot: Spot) -> Bool {
   spot.note() == @note and (@position is none or @position == spot.position)
@@ -58,7 +62,7 @@ pub type Route {
   pub readonly travel: Int = 0,
   stretch: Int = 0,
 }
-  claim @travel == total_travel(@spots)
+  claim @travel == total_travel(@spots) and @travel >= 0
   claim @stretch == total_stretch(@spots)
 
 fn Route.step_to(self, spot: Spot) -> Int {

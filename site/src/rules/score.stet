@@ -26,6 +26,7 @@ pub fn plan(written: [Written]) -> Score? {
   spec wanted = written.map(it => it.note)
 
   claim never panics
+  claim terminates
   claim (result is not none) == every it in written { spots.is_playable(it.note) }
 
   // A request is granted just when the rules say so, and is otherwise refused for their reason.
@@ -120,21 +121,31 @@ pub fn plan(written: [Written]) -> Score? {
   habit = try route.by_habit(tune)
   verdicts = requests.decide(written)
   best = try route.shortest(requests.goals(written, verdicts))
-  entries = List.filled_by(written.size, i => {
-    entry_for(written[i], best.spots[i], best.spots.get(i + 1), verdicts[i])
-  })
-
-  cost = if entries.any(entry => entry.is_pinned() or entry.smear == :granted) {
-    some(best.travel - (try route.shortest(route.freely(tune))).travel)
+  entries = entries_for(written, best.spots, verdicts)
+  var planned = Score { entries, travel: best.travel, travel_by_habit: habit.travel }
+  prove path_of(planned) == best.spots and verdicts_of(planned) == verdicts
+  prove route.plays(best.spots, wanted)
+  if planned.entries.any(entry => entry.is_pinned() or entry.smear == :granted) {
+    free = try route.shortest(route.freely(tune))
+    planned.cost = best.travel - free.travel
+    prove route.plays(free.spots, wanted) and travel_without_requests(planned) == free.travel
   } else {
-    none
+    prove every other: List<Spot> {
+      if route.plays(other, wanted) { requests.keeps(other, written, verdicts) }
+    }
   }
 
-  Score { entries, travel: best.travel, travel_by_habit: habit.travel, cost }
+  planned
 }
 
 // Whatever is typed gets a plan, which the page takes for granted.
 pub proof fn plans_any_text(text: Str) { claim plan(phrase.read(text).notes) is not none }
+
+fn entries_for(written: [Written], path: [Spot], verdicts: [Verdict]) -> List<Entry> {
+  proved require written.size == path.size == verdicts.size
+
+  List.filled_by(written.size, i => entry_for(written[i], path[i], path.get(i + 1), verdicts[i]))
+}
 
 fn entry_for(written: Written, spot: Spot, following: Spot?, smear: Verdict) -> Entry {
   join = if following is some(next) and written.rests == 0 {

@@ -38,7 +38,12 @@ pub view SmearChoice(at: Int, from: Entry, to: Entry) {
 // The focus starts ahead of the buttons, so a second Enter can't change the phrase by accident.
 // Space would scroll the page from there.
 view Choices(refusal: Text?, children: view()) {
-  <div class="start" tabindex="-1" autofocus on.keydown.space={if event.target_is_self { event.prevent_default() }}>
+  <div
+    class="start"
+    tabindex="-1"
+    autofocus
+    on.keydown.space={if event.target_is_self { event.prevent_default() }}
+  >
     if refusal is some(why) { <p>{why}</p> }
     <div class="choices">children()</div>
   </div>
