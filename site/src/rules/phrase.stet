@@ -76,6 +76,26 @@ spec fn note_count(typed: [Text]) -> Int { typed.count(word => word is not "-" |
 
 spec fn timed_words(typed: [Text]) -> [Text] { typed.filter(word => word != "~") }
 
+spec fn has_tilde(typed: [Text], from: Int, to: Int) -> Bool {
+  any at in from..to { typed.get(at) == "~" }
+}
+
+// In the words up to `end`, each note has its own word's pin, and asks for a smear just if there's
+// a "~" between that word and the next note's.
+spec fn has_requests(phrase: Phrase, typed: [Text], end: Int) -> Bool {
+  require end <= typed.size
+
+  phrase.opens_with_smear == has_tilde(typed, 0, phrase.places.first() else end)
+    and every i, written in phrase.notes {
+      (own, next) = (phrase.places[i], phrase.places.get(i + 1) else end)
+      near = if i == 0 { middle_of_range } else { phrase.notes[i - 1].note }
+      own < next <= end
+        and spell(cut_pin(typed[own]).0, near) == written.spelling
+        and cut_pin(typed[own]).1 == written.pin
+        and written.asks_smear == has_tilde(typed, own, next)
+    }
+}
+
 pub fn read(text: Str) -> Phrase {
   spec typed = words(text)
 
@@ -83,14 +103,17 @@ pub fn read(text: Str) -> Phrase {
   claim never panics
   claim terminates
 
-  // Each word but a "~" has its beat, up to the one that would be a note too many.
+  // Each word but a "~" has its beat, and each request its note, up to the word that would be a
+  // note too many.
   claim result.is_cut_short == (note_count(typed) > most_notes)
   claim result.is_cut_short or is_timed(beats_of(result.notes), timed_words(typed))
+  claim result.is_cut_short or has_requests(result, typed, typed.size)
   claim if result.is_cut_short {
     any end in 0..typed.size {
       note_count(typed[..end]) == most_notes
         and typed[end] is not "-" | "." | "~"
         and is_timed(beats_of(result.notes), timed_words(typed[..end]))
+        and has_requests(result, typed, end)
     }
   }
 
@@ -101,6 +124,7 @@ pub fn read(text: Str) -> Phrase {
     invariant phrase.notes.size + phrase.mistakes.size <= notes_tried <= most_notes
     invariant notes_tried == note_count(typed[..at]) and not phrase.is_cut_short
     invariant is_timed(beats_of(phrase.notes), timed_words(typed[..at]))
+    invariant has_requests(phrase, typed, at)
 
     proof beats.stays_timed(beats_of(phrase.notes), timed_words(typed[..at]), word)
     if word == "~" {
