@@ -32,6 +32,35 @@ await withSite(async (open) => {
   assert.deepEqual(await marked.run(areInView, ...parts), [true, true, false]);
   await marked.close();
 
+  // A thousand notes with a smear between each and the next, typed in and then reloaded.
+  const glissandi = Array(500).fill("F3~Bb3").join("~");
+  const typed = await open("/#phrase=");
+  await typed.run((text) => {
+    document.querySelector("#phrase").focus();
+    document.execCommand("insertText", false, text);
+  }, glissandi);
+  await typed.until(() => location.hash.length > 3000);
+  const reloaded = await open(await typed.run(() => location.pathname + location.hash));
+  for (const each of [typed, reloaded]) {
+    assert.equal((await each.texts(".score .note b")).join(""), "61".repeat(500));
+    assert.equal((await each.texts(".score .granted")).length, 999);
+    assert.equal((await each.texts(".smear-line")).length, 999);
+
+    // Each of the 999 moves is 493 mm, and would be 2 mm with both notes in first position.
+    assert.deepEqual(await each.texts(".summary dd"), ["49,251 cm", "200 cm", "999", "49,051 cm"]);
+    assert.deepEqual(await each.texts(".mistakes p, .refusals p"), []);
+  }
+
+  // Pinning the very last note to fifth position changes only its word, and loses the last smear.
+  await reloaded.run(() => document.querySelector("#entry-999 .note").click());
+  await reloaded.until(() => document.querySelector(".choices") !== null);
+  await reloaded.run(() => document.querySelector(".choices button:nth-of-type(2)").click());
+  const isInField = (text) => document.querySelector("#phrase").value === text;
+  await reloaded.until(isInField, `${glissandi}@5`);
+  assert.equal((await reloaded.texts(".score .granted")).length, 998);
+  assert.equal((await reloaded.texts("#entry-998 .join .refused")).length, 1);
+  for (const each of [typed, reloaded]) await each.close();
+
   const linked = await open(`/#phrase=${"F,".repeat(5000)}`);
   assert.equal((await linked.texts(".score li")).length, 1000);
   assert.deepEqual(await linked.texts(".mistakes p"), [
