@@ -43,6 +43,11 @@ pub spec fn total_travel(path: [Spot]) -> Int {
   total_travel(path[..last]) + (path[last].slide() - path[last - 1].slide()).abs()
 }
 
+// A lap ends with the arm back at the first note.
+pub spec fn arm_travel(path: [Spot], is_looped: Bool) -> Int {
+  total_travel(if is_looped and path.size > 0 { path + [path[0]] } else { path })
+}
+
 // Adds up how far out the slide is at each note. It only breaks ties, in favor of the more
 // comfortable arm.
 pub spec fn total_stretch(path: [Spot]) -> Int { path.sum(spot => spot.slide()) }
@@ -69,6 +74,13 @@ fn Route.step_to(self, spot: Spot) -> Int {
   if @spots.last() is some(last) { (spot.slide() - last.slide()).abs() } else { 0 }
 }
 
+// The travel once through, or for one lap of a loop.
+pub fn Route.distance(self, is_looped: Bool) -> Int {
+  claim result == arm_travel(@spots, is_looped)
+
+  if is_looped and @spots.first() is some(start) { @travel + @step_to(start) } else { @travel }
+}
+
 fn Route.then(take self, spot: Spot) -> Route {
   claim result.spots == @spots + [spot]
 
@@ -77,19 +89,50 @@ fn Route.then(take self, spot: Spot) -> Route {
 }
 
 // Returns none if no choice of spots meets the goals.
-pub fn shortest(goals: [Goal]) -> Route? {
+pub fn shortest(goals: [Goal], is_looped: Bool = false) -> Route? {
   claim if result is some(route) { meets(route.spots, goals) }
   claim every other: List<Spot> {
     if meets(other, goals) {
-      result is some(route) and route.travel <= total_travel(other)
+      result is some(route) and arm_travel(route.spots, is_looped) <= arm_travel(other, is_looped)
     }
   }
 
   // A tie goes to the shorter slide.
   claim every other: List<Spot> {
-    if meets(other, goals) and result is some(route) and route.travel == total_travel(other) {
+    if meets(other, goals)
+        and result is some(route)
+        and arm_travel(route.spots, is_looped) == arm_travel(other, is_looped) {
       total_stretch(route.spots) <= total_stretch(other)
     }
+  }
+
+  // The way back depends on where a route began, so a loop tries each start by itself.
+  routes = if is_looped and goals.first() is some(first) {
+    first.spots().flat_map(start => best_from(start, goals))
+  } else {
+    best_to_each_end(goals)
+  }
+
+  routes.min_by(route => (route.distance(is_looped), route.stretch))
+}
+
+fn best_from(start: Spot, goals: [Goal]) -> List<Route> {
+  proved require goals.size > 0 and goals[0].allows(start)
+
+  claim every route in result { meets(route.spots, goals) and route.spots[0] == start }
+  claim every other: List<Spot> {
+    if meets(other, goals) and other[0] == start { is_matched(other, result) }
+  }
+
+  var pinned: List<Goal> = goals
+  pinned[0].position = start.position
+  best_to_each_end(pinned)
+}
+
+fn best_to_each_end(goals: [Goal]) -> List<Route> {
+  claim every route in result { meets(route.spots, goals) }
+  claim every other: List<Spot> {
+    if meets(other, goals) { is_matched(other, result) }
   }
 
   // The rest of the tune only depends on where the arm is now, so it's enough to keep the best
@@ -104,7 +147,7 @@ pub fn shortest(goals: [Goal]) -> Route? {
     routes = extend(routes, goal)
   }
 
-  routes.min_by(route => (route.travel, route.stretch))
+  routes
 }
 
 spec fn is_no_worse(route: Route, travel: Int, stretch: Int) -> Bool {

@@ -72,3 +72,27 @@ test "goals that can't be met have no route" {
   expect shortest([Goal { note: 53, position: 1 }, Goal { note: 58, is_smeared_into: true }])
     is none
 }
+
+fn lap_of(tune: [Note]) -> Route {
+  shortest(freely(tune), is_looped: true) else panic("it's playable")
+}
+
+test "a loop counts the way back, which can change a position" {
+  // E3 is nearer to C3 in seventh position, but its second is on the way back to B♭2.
+  expect positions([46, 48, 52]) == [1, 6, 7]
+  lap = lap_of([46, 48, 52])
+  expect lap.spots.map(spot => Int(spot.position)) == [1, 6, 2] and lap.distance(true) == 2 * 495
+}
+
+test "a loop of one note or none takes no travel, and goals that can't be met have no lap" {
+  expect lap_of([]).distance(true) == 0 and lap_of([53]).distance(true) == 0
+  expect shortest([Goal { note: 53, position: 2 }], is_looped: true) is none
+  expect shortest([Goal { note: 53, is_smeared_into: true }], is_looped: true) is none
+}
+
+test "a lap takes the same travel whichever of its notes comes first" (picks: [u8; 7]) {
+  tune = picks.map(pick => Note(40 + pick % 35))
+  for at in 1..tune.size {
+    expect lap_of(tune[at..] + tune[..at]).distance(true) == lap_of(tune).distance(true)
+  }
+}
