@@ -12,8 +12,15 @@ pub fn Entry.is_pinned(self) -> Bool { @written.pin == @spot.position }
 
 pub fn Entry.has_refused_pin(self) -> Bool { @written.pin is not none and not @is_pinned() }
 
-// The distances are in millimeters. `cost` is the travel that the granted requests add, if any are.
-pub data Score { entries: List<Entry>, travel: Int, travel_by_habit: Int, cost: Int? = none }
+// The distances are in millimeters, and for one lap if it's looped. `cost` is the travel that the
+// granted requests add, if any are.
+pub data Score {
+  entries: List<Entry>,
+  travel: Int,
+  travel_by_habit: Int,
+  cost: Int? = none,
+  is_looped: Bool = false,
+}
 
 spec fn path_of(score: Score) -> [Spot] { score.entries.map(entry => entry.spot) }
 
@@ -22,12 +29,13 @@ spec fn verdicts_of(score: Score) -> [Verdict] { score.entries.map(entry => entr
 spec fn travel_without_requests(score: Score) -> Int { score.travel - (score.cost else 0) }
 
 // Returns none if the phrase has a note that the horn can't play.
-pub fn plan(written: [Written]) -> Score? {
+pub fn plan(written: [Written], is_looped: Bool = false) -> Score? {
   spec wanted = written.map(it => it.note)
 
   claim never panics
   claim terminates
   claim (result is not none) == every it in written { spots.is_playable(it.note) }
+  claim if result is some(score) { score.is_looped == is_looped }
 
   // A request is granted just when the rules say so, and is otherwise refused for their reason.
   claim if result is some(score) {
@@ -41,14 +49,14 @@ pub fn plan(written: [Written]) -> Score? {
   claim if result is some(score) {
     route.plays(path_of(score), wanted)
       and requests.keeps(path_of(score), written, verdicts_of(score))
-      and score.travel == route.total_travel(path_of(score))
+      and score.travel == route.arm_travel(path_of(score), is_looped)
   }
 
   // No other spots that keep them take less, and a tie goes to the shorter slide.
   claim every other: List<Spot> {
     if result is some(score) and requests.keeps(other, written, verdicts_of(score)) {
-      score.travel <= route.total_travel(other)
-        and if score.travel == route.total_travel(other) {
+      score.travel <= route.arm_travel(other, is_looped)
+        and if score.travel == route.arm_travel(other, is_looped) {
           route.total_stretch(path_of(score)) <= route.total_stretch(other)
         }
     }
@@ -62,13 +70,14 @@ pub fn plan(written: [Written]) -> Score? {
 
   claim every other: List<Spot> {
     if route.plays(other, wanted) {
-      result is some(score) and travel_without_requests(score) <= route.total_travel(other)
+      result is some(score) and travel_without_requests(score) <= route.arm_travel(other, is_looped)
     }
   }
 
   claim if result is some(score) {
     any free: List<Spot> {
-      route.plays(free, wanted) and travel_without_requests(score) == route.total_travel(free)
+      route.plays(free, wanted)
+        and travel_without_requests(score) == route.arm_travel(free, is_looped)
     }
   }
 
@@ -85,7 +94,7 @@ pub fn plan(written: [Written]) -> Score? {
     any habit: List<Spot> {
       route.plays(habit, wanted)
         and route.is_habitual(habit)
-        and score.travel_by_habit == route.total_travel(habit)
+        and score.travel_by_habit == route.arm_travel(habit, is_looped)
     }
   }
 
@@ -120,15 +129,17 @@ pub fn plan(written: [Written]) -> Score? {
   tune = written.map(it => it.note)
   habit = try route.by_habit(tune)
   verdicts = requests.decide(written)
-  best = try route.shortest(requests.goals(written, verdicts))
+  best = try route.shortest(requests.goals(written, verdicts), is_looped: is_looped)
   entries = entries_for(written, best.spots, verdicts)
-  var planned = Score { entries, travel: best.travel, travel_by_habit: habit.travel }
+  travel = best.distance(is_looped)
+  var planned = Score { entries, travel, travel_by_habit: habit.distance(is_looped), is_looped }
   prove path_of(planned) == best.spots and verdicts_of(planned) == verdicts
   prove route.plays(best.spots, wanted)
   if planned.entries.any(entry => entry.is_pinned() or entry.smear == :granted) {
-    free = try route.shortest(route.freely(tune))
-    planned.cost = best.travel - free.travel
-    prove route.plays(free.spots, wanted) and travel_without_requests(planned) == free.travel
+    free = try route.shortest(route.freely(tune), is_looped: is_looped)
+    planned.cost = travel - free.distance(is_looped)
+    prove route.plays(free.spots, wanted)
+      and travel_without_requests(planned) == free.distance(is_looped)
   } else {
     prove every other: List<Spot> {
       if route.plays(other, wanted) { requests.keeps(other, written, verdicts) }
@@ -139,7 +150,9 @@ pub fn plan(written: [Written]) -> Score? {
 }
 
 // Whatever is typed gets a plan, which the page takes for granted.
-pub proof fn plans_any_text(text: Str) { claim plan(phrase.read(text).notes) is not none }
+pub proof fn plans_any_text(text: Str, is_looped: Bool) {
+  claim plan(phrase.read(text).notes, is_looped: is_looped) is not none
+}
 
 fn entries_for(written: [Written], path: [Spot], verdicts: [Verdict]) -> List<Entry> {
   proved require written.size == path.size == verdicts.size
