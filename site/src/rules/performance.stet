@@ -6,24 +6,29 @@ import ./spots { Spot }
 import ./tube { Slide }
 
 // All in milliseconds.
-const beat = 400.0
-const smear_time = 220.0
-const tongue_time = 90.0
-const lead_in = 120.0
-const slow_move = 900.0
+const beat = 400
+const smear_time = 220
+const tongue_time = 90
+const lead_in = 120
+const slow_move = 900
+
+// A speed is in percent, so time that's counted this finely is never rounded.
+const ticks_per_millisecond = 100
 
 // `entry` is the note of the score that this belongs to.
-data Gesture { entry: Int, from: Spot, to: Spot, duration: F64, is_blowing: Bool }
+data Gesture { entry: Int, from: Spot, to: Spot, duration: Int, is_blowing: Bool }
 
 pub data Pose { entry: Int, hand: Hand, is_blowing: Bool }
 
-fn blown(entry: Int, from: Spot, to: Spot, duration: F64) -> Gesture {
+fn blown(entry: Int, from: Spot, to: Spot, duration: Int) -> Gesture {
   Gesture { entry, from, to, duration, is_blowing: true }
 }
 
-fn silent(entry: Int, from: Spot, to: Spot, duration: F64) -> Gesture {
+fn silent(entry: Int, from: Spot, to: Spot, duration: Int) -> Gesture {
   Gesture { entry, from, to, duration, is_blowing: false }
 }
+
+fn Gesture.ticks(self) -> Int { @duration * ticks_per_millisecond }
 
 fn between(from: Int, to: Int, fraction: F64) -> Int {
   from + (F64(to - from) * fraction).round().to_int_clamped()
@@ -42,16 +47,17 @@ pub type Performance {
   gestures: List<Gesture>,
   pub readonly is_whole_phrase: Bool = false,
   at: Size = 0,
-  elapsed: F64 = 0.0,
+  // In ticks, since the present gesture was due.
+  elapsed: Size = 0,
 }
 
 // Returns none once it's over. No gesture is skipped, however long a frame takes, since missing
 // the silence between two notes would crack the second.
-pub fn Performance.advance(edit self, milliseconds: F64) -> Pose? {
+pub fn Performance.advance(edit self, milliseconds: Size, speed: Size = 100) -> Pose? {
   gesture = try @gestures.get(@at)
-  @elapsed += milliseconds
-  if @elapsed < gesture.duration { return gesture.pose(@elapsed / gesture.duration) }
-  @elapsed -= gesture.duration
+  @elapsed += milliseconds * speed
+  if @elapsed < gesture.ticks() { return gesture.pose(F64(@elapsed) / F64(gesture.ticks())) }
+  @elapsed -= gesture.ticks()
   @at += 1
   gesture.pose(1.0)
 }
@@ -79,14 +85,14 @@ pub fn of_score(entries: [Entry]) -> Performance {
 
     here = entry.spot
     next = entries.get(i + 1)?.spot else here
-    length = F64(entry.written.beats) * beat
+    length = entry.written.beats * beat
     if i == 0 { gestures.push(silent(i, here, here, lead_in)) }
     if entry.smear == :granted {
       gestures.push(blown(i, here, here, length - smear_time))
       gestures.push(blown(i, here, next, smear_time))
     } else {
       gestures.push(blown(i, here, here, length - tongue_time))
-      gestures.push(silent(i, here, next, tongue_time + F64(entry.written.rests) * beat))
+      gestures.push(silent(i, here, next, tongue_time + entry.written.rests * beat))
     }
   }
 
@@ -95,7 +101,7 @@ pub fn of_score(entries: [Entry]) -> Performance {
 
 pub fn of_note(entries: [Entry], i: Int) -> Performance {
   spot = entries[i].spot
-  Performance { gestures: [silent(i, spot, spot, 0.0), blown(i, spot, spot, 1.5 * beat)] }
+  Performance { gestures: [silent(i, spot, spot, 0), blown(i, spot, spot, 3 * beat / 2)] }
 }
 
 // Tries one move slowly and in one breath. If it smears in other positions, that's played next.
@@ -108,7 +114,7 @@ pub fn of_join(entries: [Entry], i: Int) -> Performance {
   Performance { gestures }
 }
 
-fn attempt(i: Int, from: Spot, to: Spot, pause: F64) -> List<Gesture> {
+fn attempt(i: Int, from: Spot, to: Spot, pause: Int) -> List<Gesture> {
   [
     silent(i, from, from, pause),
     blown(i, from, from, beat),

@@ -10,7 +10,7 @@ fn entries_of(text: Str) -> List<Entry> {
 // Writes down each note that a horn passes through, with "!" for a crack and "," for a breath.
 fn heard(take played: Performance, frame: Size = 10) -> Text {
   var trombone = Horn(Hand.on(9, 300)), words = List<Text>()
-  while played.advance(F64(frame)) is some(pose) {
+  while played.advance(frame) is some(pose) {
     if not pose.is_blowing { trombone.rest() }
     if trombone.move_to(pose.hand) { words.push("!") }
     if pose.is_blowing { trombone.blow() }
@@ -31,7 +31,7 @@ test "a smear that's not asked for, or is refused, is tongued" {
   for text in ["F3 G3 - ~ A3", "F3 G3 ~ - A3"] {
     played = of_score(entries_of(text))
     expect heard(played) == ", F3 , G3 A♭3 A3 ,"
-    expect played.gestures.sum(gesture => gesture.duration) == 120.0 + 4.0 * 400.0
+    expect played.gestures.sum(gesture => gesture.duration) == 120 + 4 * 400
   }
 
   expect heard(of_score(entries_of("G3~Bb3~D4"))) == ", G3 A♭3 A3 B♭3 , D4 ,"
@@ -40,7 +40,7 @@ test "a smear that's not asked for, or is refused, is tongued" {
 
 test "a score takes a beat for each note, hold and rest" {
   played = of_score(entries_of("G2 - Bb2 . . F3"))
-  expect played.gestures.sum(gesture => gesture.duration) == 120.0 + 6.0 * 400.0
+  expect played.gestures.sum(gesture => gesture.duration) == 120 + 6 * 400
 }
 
 test "a score never cracks or drops a note, at any frame rate" (picks: [u8; 6], frame: u8) {
@@ -115,7 +115,7 @@ test "each beat of a score sounds its own note at its spot, or is silent for a r
 
   entries = entries_of(text)
   var played = of_score(entries), poses = List<Pose>()
-  while played.advance(10.0) is some(pose) { poses.push(pose) }
+  while played.advance(10) is some(pose) { poses.push(pose) }
 
   // There are 12 frames before the first beat, and 40 in each. This looks 10 into a beat.
   expect poses.size == 12 + 40 * beats.size

@@ -142,7 +142,7 @@ pub fn stop_performing() {
 
 fn continue_performance(milliseconds: Size) {
   edit playing = @show else return
-  pose = playing.advance(F64(milliseconds * @speed) / 100.0) else return fall_silent()
+  pose = playing.advance(milliseconds, speed: @speed) else return fall_silent()
   @current_entry = pose.entry
 
   // The breath stops before the hand moves and starts after it, so that neither cracks.
