@@ -46,6 +46,8 @@ fn Gesture.pose(self, fraction: F64) -> Pose {
 pub type Performance {
   gestures: List<Gesture>,
   pub readonly is_whole_phrase: Bool = false,
+  // After the last gesture comes the first again, leaving out the lead-in.
+  is_looped: Bool = false,
   at: Size = 0,
   // In ticks, since the present gesture was due.
   elapsed: Size = 0,
@@ -59,32 +61,35 @@ pub fn Performance.advance(edit self, milliseconds: Size, speed: Size = 100) -> 
   if @elapsed < gesture.ticks() { return gesture.pose(F64(@elapsed) / F64(gesture.ticks())) }
   @elapsed -= gesture.ticks()
   @at += 1
+  if @is_looped and @at == @gestures.size { @at = 1 }
   gesture.pose(1.0)
 }
 
-// After the lead-in, each note is blown at its spot and then moves to the next note's. The breath
-// lasts through that move just if the smear is granted.
-spec fn plays_entry(gestures: [Gesture], entries: [Entry], i: Int) -> Bool {
+// After the lead-in, each note is blown at its spot and then moves to the next note's, which for
+// the last of a loop is the first's. The breath lasts through that move just if the smear is
+// granted.
+spec fn plays_entry(gestures: [Gesture], entries: [Entry], i: Int, is_looped: Bool) -> Bool {
   require 0 <= i < entries.size and 2 * i + 2 < gestures.size
 
   (held, move, here) = (gestures[2 * i + 1], gestures[2 * i + 2], entries[i].spot)
+  next = if is_looped { (i + 1) % entries.size } else { min(i + 1, entries.size - 1) }
   (held.from, held.to, held.is_blowing) == (here, here, true)
-    and (move.from, move.to) == (here, entries.get(i + 1)?.spot else here)
+    and (move.from, move.to) == (here, entries[next].spot)
     and move.is_blowing == (entries[i].smear == :granted)
 }
 
 // Smears just the granted smears, and tongues every other note.
-pub fn of_score(entries: [Entry]) -> Performance {
+pub fn of_score(entries: [Entry], is_looped: Bool = false) -> Performance {
   claim result.gestures.size == if entries.is_empty() { 0 } else { 1 + 2 * entries.size }
-  claim every i in 0..entries.size { plays_entry(result.gestures, entries, i) }
+  claim every i in 0..entries.size { plays_entry(result.gestures, entries, i, is_looped) }
 
   var gestures = List<Gesture>()
   for i, entry in entries {
     invariant gestures.size == if i == 0 { 0 } else { 1 + 2 * i }
-    invariant every done in 0..i { plays_entry(gestures, entries, done) }
+    invariant every done in 0..i { plays_entry(gestures, entries, done, is_looped) }
 
     here = entry.spot
-    next = entries.get(i + 1)?.spot else here
+    next = entries.get(i + 1)?.spot else if is_looped { entries[0].spot } else { here }
     length = entry.written.beats * beat
     if i == 0 { gestures.push(silent(i, here, here, lead_in)) }
     if entry.smear == :granted {
@@ -96,7 +101,7 @@ pub fn of_score(entries: [Entry]) -> Performance {
     }
   }
 
-  Performance { gestures, is_whole_phrase: true }
+  Performance { gestures, is_whole_phrase: true, is_looped: is_looped and not entries.is_empty() }
 }
 
 pub fn of_note(entries: [Entry], i: Int) -> Performance {

@@ -3,14 +3,15 @@ import ./notes
 import ./phrase
 import ./smears
 
-fn entries_of(text: Str) -> List<Entry> {
-  (score.plan(phrase.read(text).notes) else panic("it's playable")).entries
+fn entries_of(text: Str, is_looped: Bool = false) -> List<Entry> {
+  (score.plan(phrase.read(text).notes, is_looped: is_looped) else panic("it's playable")).entries
 }
 
 // Writes down each note that a horn passes through, with "!" for a crack and "," for a breath.
-fn heard(take played: Performance, frame: Size = 10) -> Text {
+fn heard(take played: Performance, frame: Size = 10, most_frames: Int = Int.max_value()) -> Text {
   var trombone = Horn(Hand.on(9, 300)), words = List<Text>()
-  while played.advance(frame) is some(pose) {
+  for _ in 0..most_frames {
+    pose = played.advance(frame) else break
     if not pose.is_blowing { trombone.rest() }
     if trombone.move_to(pose.hand) { words.push("!") }
     if pose.is_blowing { trombone.blow() }
@@ -130,4 +131,56 @@ test "each beat of a score sounds its own note at its spot, or is silent for a r
   }
 
   expect not heard(of_score(entries), frame: 175).contains("!")
+}
+
+fn loop_of(text: Str) -> Performance {
+  of_score(entries_of(text, is_looped: true), is_looped: true)
+}
+
+test "a loop tongues its first note on every lap, even where it could smear back" {
+  for (text, beats, lap) in [
+    ("G3", 1, "G3"),
+    ("~ Eb3 ~ C3 ~", 2, "E♭3 D3 D♭3 C3"),
+    ("F3 - ~ Bb3 - - -", 6, "F3 G♭3 G3 A♭3 A3 B♭3"),
+    (". Bb2 D3 - .", 4, "B♭2 , D3"),
+  ] {
+    expect heard(loop_of(text), most_frames: 12 + 3 * 40 * beats) == ",{" {lap} ,".repeat(3)}"
+  }
+
+  expect heard(loop_of(". -")) == ""
+}
+
+test "every lap is the same as the first, frame for frame, and the slide never jumps back" {
+  var played = loop_of(". Bb2 F3~G3 - C3 la -"), poses = List<Pose>()
+  for _ in 0..12 + 20 * 280 {
+    poses.push(played.advance(10) else panic("a loop never ends"))
+  }
+
+  for at in 12 + 280..poses.size {
+    expect poses[at] == poses[at - 280]
+    if poses[at].entry == 0 and poses[at - 1].entry != 0 {
+      expect poses[at].hand == poses[at - 1].hand and not poses[at - 1].is_blowing
+    }
+  }
+}
+
+test "each lap starts on its beat, at any speed and however uneven the frames" (frames: [u8; 7]) {
+  for speed in [25, 85, 175] {
+    var played = loop_of("Bb2 D3 - ."), now = 0, laps = 0, entry = 1, count = 0
+    while laps < 50 {
+      frame = 4 + frames[count % 7] % 97
+      pose = played.advance(frame, speed: speed) else panic("a loop never ends")
+      now += frame
+      count += 1
+      if not pose.is_blowing { continue }
+      if pose.entry == 0 and entry == 1 {
+        // One frame ends the silence, and the next begins the note.
+        due = (120 + laps * 1600) * 100 / speed
+        expect due <= now <= due + 2 * 100
+        laps += 1
+      }
+
+      entry = pose.entry
+    }
+  }
 }
