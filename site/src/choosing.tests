@@ -1,37 +1,12 @@
 // Pins and smears that are chosen in the score.
-import test_tabs { BrowserTab, css, open_blank_tab, open_tab, wait }
-import ./helpers { QuietSpeaker, is_blowing, is_in_window, note, point_at_dot, positions, text }
+import test_tabs { css, open_tab, wait }
+import ./helpers {
+  Means, QuietSpeaker, is_blowing, is_in_window, note, phone_with, point_at_dot, positions, press,
+  text,
+}
 import ./sound/speaker { Speaker }
 
 with test_tabs, Speaker = QuietSpeaker {}
-
-type Means = touch | mouse | keyboard
-
-fn phone_with(phrase: Str) -> BrowserTab {
-  tab = open_blank_tab()
-  tab.add_touch_screen()
-  tab.resize(390, 800)
-  tab.visit("/")
-  tab.set_frame_rate(10)
-  tab.type("Phrase", phrase)
-  tab
-}
-
-// The keyboard gets there by Tab alone.
-fn press(tab: BrowserTab, target: Str, means: Means) {
-  match means {
-    :touch => tab.tap(target)
-    :mouse => tab.click(target)
-    :keyboard => {
-      for _ in 0..12 {
-        if not tab.is_focused(target) { tab.press("tab") }
-      }
-
-      expect tab.is_focused(target)
-      tab.press("enter")
-    }
-  }
-}
 
 test "a pin and a smear can be chosen by touch, mouse or keyboard, and Back undoes each" {
   set_time_limit(120s)

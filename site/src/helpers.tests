@@ -1,4 +1,4 @@
-import test_tabs { BoundingBox, BrowserTab, css }
+import test_tabs { BoundingBox, BrowserTab, css, open_blank_tab }
 import ./sound/speaker { Speaker }
 import ./sound/synth { Tone }
 
@@ -40,4 +40,32 @@ pub fn is_near(a: (F64, F64), b: (F64, F64)) -> Bool { (a.0 - b.0).hypot(a.1 - b
 pub fn point_at_dot(tab: BrowserTab, harmonic: Int, position: Int, above: F64 = 0.0) {
   (x, y) = dot(tab, harmonic, position)
   tab.point_at(css("#chart"), x, y - above)
+}
+
+pub type Means = touch | mouse | keyboard
+
+pub fn phone_with(phrase: Str) -> BrowserTab {
+  tab = open_blank_tab()
+  tab.add_touch_screen()
+  tab.resize(390, 800)
+  tab.visit("/")
+  tab.set_frame_rate(10)
+  tab.type("Phrase", phrase)
+  tab
+}
+
+// The keyboard gets there by Tab alone.
+pub fn press(tab: BrowserTab, target: Str, means: Means, key: Str = "enter") {
+  match means {
+    :touch => tab.tap(target)
+    :mouse => tab.click(target)
+    :keyboard => {
+      for _ in 0..12 {
+        if not tab.is_focused(target) { tab.press("tab") }
+      }
+
+      expect tab.is_focused(target)
+      tab.press(key)
+    }
+  }
 }

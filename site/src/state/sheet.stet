@@ -18,28 +18,48 @@ pub table Example | title: Str     | text: Str {
 // The address is the phrase's only home, so it survives a reload and can be sent as a link. It's in
 // the fragment, since a host refuses a long query, but a link may have it in either.
 pub live text: Text =
-  router.fragment().strip_prefix("phrase=") else router.query("phrase") else Example.blues.text
+  router.fragment().strip_prefix(@prefix) else router.query("phrase") else Example.blues.text
+
+// The Loop switch goes ahead of the phrase, which runs to the end and may have any text in it.
+const looped_prefix = "loop&phrase="
+
+pub live is_looped = router.fragment().starts_with(looped_prefix)
+live prefix: Text = if @is_looped { looped_prefix } else { "phrase=" }
+
+fn address(written: Str, is_looped: Bool) -> Href {
+  if is_looped { "?#loop&phrase={written}" } else { "?#phrase={written}" }
+}
 
 pub live typed = phrase.read(@text)
-pub live planned = score.plan(@typed.notes) else panic("a phrase only keeps playable notes")
+
+pub live planned =
+  score.plan(@typed.notes, is_looped: @is_looped) else panic("a phrase only keeps playable notes")
 
 // For Back, a run of typing is one step, and each example or choice in the score is another.
-pub fn write(new_text: Str) { router.step("?#phrase={new_text}", name: "typing") }
+pub fn write(new_text: Str) { router.step(address(new_text, @is_looped), name: "typing") }
 
-pub fn choose(example: Example) { router.step("?#phrase={example.text}") }
+pub fn choose(example: Example) { router.step(address(example.text, @is_looped)) }
 
 pub fn pin(note: Int, position: Position?) {
   changed = edits.with_pin(@text, note, position)
-  if changed != @text { router.step("?#phrase={changed}") }
+  if changed != @text { router.step(address(changed, @is_looped)) }
 }
 
 pub fn toggle_smear(from: Int) {
   changed = edits.with_smear_toggled(@text, from)
-  router.step("?#phrase={changed}")
+  router.step(address(changed, @is_looped))
 }
+
+pub fn set_looped(is_on: Bool) { router.step(address(@text, is_on)) }
 
 task stop_when_changed {
   restart on @text
 
   player.stop_performing()
+}
+
+task stop_when_switched {
+  restart on @is_looped
+
+  player.fall_silent()
 }

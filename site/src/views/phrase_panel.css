@@ -36,8 +36,9 @@ textarea {
 
 .transport, .transport label { display: flex; align-items: center; gap: 0.6rem; }
 .transport .primary { width: 6.5rem; margin-right: 0.6rem; }
-.transport label { flex: 1; color: var(--quiet); font-size: 0.8rem; }
-.transport input { flex: 1; width: 0; }
+.transport label { align-self: stretch; color: var(--quiet); font-size: 0.8rem; }
+.speed { flex: 1; margin-left: 0.6rem; }
+.speed input { flex: 1; width: 0; }
 
 .mistakes, .refusals { color: #ffb4a9; font-size: 0.85rem; overflow-wrap: anywhere; }
 :is(.mistakes, .refusals):not(:has(p)) { position: absolute; }
@@ -45,11 +46,17 @@ textarea {
 .invitation { padding: 2.5rem 0; color: var(--quiet); text-align: center; }
 
 .summary { display: flex; flex-wrap: wrap; justify-content: space-between; gap: 0.4rem 1rem; margin: 0; }
-.summary div { display: flex; flex-direction: column-reverse; scroll-margin-top: 4rem; }
+.summary div { display: flex; flex-direction: column-reverse; justify-content: flex-end; scroll-margin-top: 4rem; }
 dt { color: var(--quiet); font-size: 0.75rem; font-weight: 400; }
 dd { margin: 0; font: 700 1.5rem / 1.1 var(--font-heading); }
+.per-lap { display: block; }
 .best { color: var(--brass); }
 
 @media (width < 640px) {
   .panel { padding-inline: 0.75rem; border-left: 0; }
+}
+
+@media (width < 380px) {
+  .transport .primary { width: 5.5rem; margin-right: 0; }
+  .speed { margin-left: 0; }
 }

@@ -63,7 +63,7 @@ fn play_or_stop() {
   if player.is_performing {
     player.stop_performing()
   } else {
-    player.perform(performance.of_score(sheet.planned.entries))
+    player.perform(performance.of_score(sheet.planned.entries, is_looped: sheet.is_looped))
   }
 }
 
@@ -77,6 +77,16 @@ view Transport() {
       }
     </button>
     <label>
+      <input
+        type="checkbox"
+        role="switch"
+        autocomplete="off"
+        checked={sheet.is_looped}
+        on.change={sheet.set_looped(checked)}
+      />
+      "Loop"
+    </label>
+    <label class="speed">
       "Speed"
       <input
         type="range"
@@ -125,12 +135,15 @@ fn centimeters(millimeters: Int) -> Text { "{((millimeters + 5) / 10).with_comma
 
 view Summary(planned: Score) {
   <dl class="summary">
-    <div><dt>"least arm travel"</dt><dd class="best">{centimeters(planned.travel)}</dd></div>
+    <div>
+      <DistanceName name="least arm travel" is_per_lap={planned.is_looped}/>
+      <dd class="best">{centimeters(planned.travel)}</dd>
+    </div>
     <div
       tabindex="0"
       data-tip="The travel if every note is played as near to first position as it can be"
     >
-      <dt>"beginner's way"</dt>
+      <DistanceName name="beginner's way" is_per_lap={planned.is_looped}/>
       <dd>{centimeters(planned.travel_by_habit)}</dd>
     </div>
     <div><dt>"true smears"</dt><dd>"{planned.smear_count()}"</dd></div>
@@ -139,9 +152,16 @@ view Summary(planned: Score) {
         tabindex="0"
         data-tip="The travel beyond the least that the phrase takes with no requests"
       >
-        <dt>"requests cost"</dt>
+        <DistanceName name="requests cost" is_per_lap={planned.is_looped}/>
         <dd>{centimeters(cost)}</dd>
       </div>
     }
   </dl>
+}
+
+view DistanceName(name: Str, is_per_lap: Bool) {
+  <dt>
+    {name}
+    if is_per_lap { <span class="per-lap">" per lap"</span> }
+  </dt>
 }
