@@ -234,3 +234,35 @@ test "Loop is a switch that works by touch, mouse or keyboard" {
     expect text(tab, ".summary .best") == if is_on { "99 cm" } else { "71 cm" }
   }
 }
+
+test "a loop is still on the beat after the page has stalled" {
+  set_time_limit(120s)
+  tab = looping("Bb2 D3 - .")
+  tab.click("Play")
+  wait(400ms)
+  tab.set_frame_rate(1)
+  wait(3s)
+  tab.set_frame_rate(20)
+  wait(3400ms)
+
+  // The fifth lap began at about 6.6 seconds.
+  for expected in ["B♭2", "D3", "D3", ",", "B♭2"] {
+    expect sound(tab) == expected
+    wait(400ms)
+  }
+
+  expect tab.count(css(".crack-label")) == 0
+}
+
+test "a stall before a loop's first note doesn't cut that note short" {
+  tab = looping("Bb2 D3 - .")
+  tab.set_frame_rate(1)
+  tab.click("Play")
+  wait(900ms)
+  tab.set_frame_rate(20)
+  expect not is_blowing(tab)
+  for _ in 0..5 {
+    wait(50ms)
+    expect sound(tab) == "B♭2"
+  }
+}

@@ -53,6 +53,11 @@ pub type Performance {
   elapsed: Size = 0,
 }
 
+fn lap_ticks(gestures: [Gesture]) -> Int { gestures[1..].sum(gesture => gesture.ticks()) }
+
+// Once a loop has had its lead-in, someone may be playing along.
+pub fn Performance.has_beat_to_keep(self) -> Bool { @is_looped and @at > 0 }
+
 // Returns none once it's over. No gesture is skipped, however long a frame takes, since missing
 // the silence between two notes would crack the second.
 pub fn Performance.advance(edit self, milliseconds: Size, speed: Size = 100) -> Pose? {
@@ -61,7 +66,13 @@ pub fn Performance.advance(edit self, milliseconds: Size, speed: Size = 100) -> 
   if @elapsed < gesture.ticks() { return gesture.pose(F64(@elapsed) / F64(gesture.ticks())) }
   @elapsed -= gesture.ticks()
   @at += 1
-  if @is_looped and @at == @gestures.size { @at = 1 }
+  if @is_looped and @at == @gestures.size {
+    @at = 1
+
+    // Whole laps that a stall has missed are left out, and not hurried through.
+    @elapsed %= lap_ticks(@gestures)
+  }
+
   gesture.pose(1.0)
 }
 

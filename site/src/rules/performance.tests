@@ -184,3 +184,13 @@ test "each lap starts on its beat, at any speed and however uneven the frames" (
     }
   }
 }
+
+test "after a stall of an hour, a loop is back on its beat within a few frames" {
+  var stalled = loop_of("Bb2 D3 - ."), steady = loop_of("Bb2 D3 - .")
+  _ = stalled.advance(3_600_500)
+  for _ in 0..360_050 { _ = steady.advance(10) }
+  for frame in 0..200 {
+    is_together = stalled.advance(10) == steady.advance(10)
+    expect is_together or frame < 8
+  }
+}

@@ -151,8 +151,10 @@ fn continue_performance(milliseconds: Size) {
   set_blowing(pose.is_blowing)
 }
 
-fn pass(milliseconds: Size) {
-  continue_performance(milliseconds)
+// A loop gets all of a long frame, or its beat would slip for good.
+fn pass(frame: Size) {
+  milliseconds = min(frame, longest_frame)
+  continue_performance(if @show?.has_beat_to_keep() == true { frame } else { milliseconds })
   continue_glide(milliseconds)
   @trombone.wait(milliseconds)
   @recent.wait(milliseconds)
@@ -173,7 +175,7 @@ task keep_time {
   var before = await frame_time()
   loop {
     now = await frame_time()
-    pass((now - before).clamp(0, longest_frame))
+    pass(max(now - before, 0))
     before = now
   }
 }
