@@ -102,3 +102,49 @@ test "a note or a mark that's pressed doesn't scroll the page, even during a phr
   wait(2s)
   expect screen.top_of_score() == before
 }
+
+// Gives a phone that's sounding the first of 48 notes, with Loop on.
+fn looping() -> Screen {
+  tab = open_tab("/#phrase={"Bb2,C3,D3,".repeat(16)}")
+  tab.resize(390, 800)
+  tab.set_frame_rate(10)
+  tab.click("Loop")
+  tab.click("Play")
+  wait(400ms)
+  Screen { tab, width: 390, height: 800 }
+}
+
+test "Play, Loop and Speed fit a phone side by side" {
+  set_time_limit(120s)
+  tab = looping().tab
+  for width in [390, 320] {
+    tab.resize(width, 800)
+    boxes = tab.bounding_boxes(css(".transport button, .transport input"))
+    expect boxes.size == 3 and not tab.overflows_horizontally(css("html"))
+    for i, box in boxes {
+      expect is_in_window(box, width, 800) and not boxes[..i].any(other => other.overlaps(box))
+    }
+  }
+}
+
+test "each new lap is followed back to the first row, until the player scrolls by hand" {
+  set_time_limit(4m)
+  screen = looping()
+  for _ in 0..2 {
+    wait(47 * 400ms)
+    expect screen.tab.attribute(css("#entry-47"), "aria-current") == "true"
+    expect screen.shows_note_and_stop() and not screen.shows("#entry-0")
+    wait(400ms)
+    expect screen.tab.attribute(css("#entry-0"), "aria-current") == "true"
+    expect screen.shows_note_and_stop() and screen.tab.is_visible("Stop")
+  }
+
+  screen.tab.scroll_by(css(sounding), 0.0, 150.0)
+  wait(400ms)
+  left = screen.top_of_score()
+  expect not screen.shows("#entry-0")
+  for _ in 0..8 {
+    wait(12 * 400ms)
+    expect screen.top_of_score() == left and screen.tab.is_visible("Stop")
+  }
+}
