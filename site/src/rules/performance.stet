@@ -1,6 +1,7 @@
 // The page's own playing. It only moves the hand and the breath, as a person does, so it's the horn
 // that decides whether a move smears or cracks.
 import ./horn { Hand }
+import ./phrase
 import ./score { Entry }
 import ./spots { Spot }
 import ./tube { Slide }
@@ -52,8 +53,25 @@ pub type Performance {
   // In ticks, since the present gesture was due.
   elapsed: Size = 0,
 }
+  claim @at <= @gestures.size
+  claim if @is_looped {
+    @at < @gestures.size and @gestures.size > 2 and lap_ticks(@gestures) > 0
+  }
 
-fn lap_ticks(gestures: [Gesture]) -> Int { gestures[1..].sum(gesture => gesture.ticks()) }
+spec fn ticks_in(gestures: [Gesture]) -> Int {
+  gestures.sum(gesture => gesture.duration) * ticks_per_millisecond
+}
+
+// The time since the start, in ticks, less any whole laps.
+spec fn clock(played: Performance) -> Int {
+  ticks_in(played.gestures[..played.at]) + played.elapsed
+}
+
+spec fn lap_ticks(gestures: [Gesture]) -> Int {
+  require gestures.size > 0
+
+  ticks_in(gestures[1..])
+}
 
 // Once a loop has had its lead-in, someone may be playing along.
 pub fn Performance.has_beat_to_keep(self) -> Bool { @is_looped and @at > 0 }
@@ -61,6 +79,18 @@ pub fn Performance.has_beat_to_keep(self) -> Bool { @is_looped and @at > 0 }
 // Returns none once it's over. No gesture is skipped, however long a frame takes, since missing
 // the silence between two notes would crack the second.
 pub fn Performance.advance(edit self, milliseconds: Size, speed: Size = 100) -> Pose? {
+  spec due = clock(old self) + milliseconds * speed
+
+  // A loop never ends, and every lap has the same gestures in the same order.
+  claim (result is none) == (not @is_looped and old @at == @gestures.size)
+  claim @gestures == old @gestures and @is_looped == old @is_looped
+  claim @at == old @at
+    or @at == if @is_looped and old @at + 1 == @gestures.size { 1 } else { old @at + 1 }
+
+  // The beat never slips, since no time is lost or gained but whole laps.
+  claim if @is_looped { (due - clock(self)) % lap_ticks(@gestures) == 0 }
+  claim if result is not none and @at >= old @at { clock(self) == due }
+
   gesture = try @gestures.get(@at)
   @elapsed += milliseconds * speed
   if @elapsed < gesture.ticks() { return gesture.pose(F64(@elapsed) / F64(gesture.ticks())) }
@@ -70,7 +100,7 @@ pub fn Performance.advance(edit self, milliseconds: Size, speed: Size = 100) -> 
     @at = 1
 
     // Whole laps that a stall has missed are left out, and not hurried through.
-    @elapsed %= lap_ticks(@gestures)
+    @elapsed %= @gestures[1..].sum(it => it.duration) * ticks_per_millisecond
   }
 
   gesture.pose(1.0)
@@ -89,15 +119,32 @@ spec fn plays_entry(gestures: [Gesture], entries: [Entry], i: Int, is_looped: Bo
     and move.is_blowing == (entries[i].smear == :granted)
 }
 
+spec fn beats_in(entries: [Entry]) -> Int {
+  entries.sum(entry => entry.written.beats + entry.written.rests)
+}
+
 // Smears just the granted smears, and tongues every other note.
 pub fn of_score(entries: [Entry], is_looped: Bool = false) -> Performance {
+  require every entry in entries {
+    if entry.smear == :granted { entry.written.rests == 0 }
+  }
+
   claim result.gestures.size == if entries.is_empty() { 0 } else { 1 + 2 * entries.size }
   claim every i in 0..entries.size { plays_entry(result.gestures, entries, i, is_looped) }
+  claim result.is_looped == (is_looped and not entries.is_empty())
+
+  // A lap takes just the phrase's beats, with its closing rests and without the lead-in.
+  claim if result.is_looped {
+    lap_ticks(result.gestures) == beats_in(entries) * beat * ticks_per_millisecond
+  }
 
   var gestures = List<Gesture>()
   for i, entry in entries {
     invariant gestures.size == if i == 0 { 0 } else { 1 + 2 * i }
     invariant every done in 0..i { plays_entry(gestures, entries, done, is_looped) }
+    invariant if i > 0 {
+      lap_ticks(gestures) == beats_in(entries[..i]) * beat * ticks_per_millisecond
+    }
 
     here = entry.spot
     next = entries.get(i + 1)?.spot else if is_looped { entries[0].spot } else { here }
@@ -113,6 +160,14 @@ pub fn of_score(entries: [Entry], is_looped: Bool = false) -> Performance {
   }
 
   Performance { gestures, is_whole_phrase: true, is_looped: is_looped and not entries.is_empty() }
+}
+
+// Whatever is typed, the breath stops before the slide goes back, so no lap begins with a crack.
+pub proof fn tongues_each_lap(text: Str) {
+  claim if score.plan(phrase.read(text).notes, is_looped: true) is some(planned)
+      and of_score(planned.entries, is_looped: true).gestures.last() is some(way_back) {
+    not way_back.is_blowing and way_back.to == planned.entries[0].spot
+  }
 }
 
 pub fn of_note(entries: [Entry], i: Int) -> Performance {

@@ -106,22 +106,47 @@ pub fn shortest(goals: [Goal], is_looped: Bool = false) -> Route? {
     }
   }
 
-  // The way back depends on where a route began, so a loop tries each start by itself.
-  routes = if is_looped and goals.first() is some(first) {
-    first.spots().flat_map(start => best_from(start, goals))
-  } else {
-    best_to_each_end(goals)
+  routes = if is_looped and goals.size > 0 { best_laps(goals) } else { best_to_each_end(goals) }
+  routes.min_by(route => (route.distance(is_looped), route.stretch))
+}
+
+// One of the routes is as good a lap as the path.
+spec fn is_matched_as_lap(path: [Spot], routes: [Route]) -> Bool {
+  any route in routes {
+    (lap, other) = (arm_travel(route.spots, true), arm_travel(path, true))
+    lap < other or (lap == other and route.stretch <= total_stretch(path))
+  }
+}
+
+// The way back depends on where a route began, so each start is tried by itself.
+fn best_laps(goals: [Goal]) -> List<Route> {
+  proved require goals.size > 0
+
+  claim every route in result { meets(route.spots, goals) }
+  claim every other: List<Spot> {
+    if meets(other, goals) { is_matched_as_lap(other, result) }
   }
 
-  routes.min_by(route => (route.distance(is_looped), route.stretch))
+  starts = goals[0].spots()
+  var laps = List<Route>()
+  for at, start in starts {
+    invariant every route in laps { meets(route.spots, goals) }
+    invariant every other: List<Spot> {
+      if meets(other, goals) and starts[..at].has(other[0]) { is_matched_as_lap(other, laps) }
+    }
+
+    laps += best_from(start, goals)
+  }
+
+  laps
 }
 
 fn best_from(start: Spot, goals: [Goal]) -> List<Route> {
   proved require goals.size > 0 and goals[0].allows(start)
 
-  claim every route in result { meets(route.spots, goals) and route.spots[0] == start }
+  claim every route in result { meets(route.spots, goals) }
   claim every other: List<Spot> {
-    if meets(other, goals) and other[0] == start { is_matched(other, result) }
+    if meets(other, goals) and other[0] == start { is_matched_as_lap(other, result) }
   }
 
   var pinned: List<Goal> = goals
