@@ -141,6 +141,8 @@ pub fn of_score(entries: [Entry], is_looped: Bool = false) -> Performance {
   var gestures = List<Gesture>()
   for i, entry in entries {
     invariant gestures.size == if i == 0 { 0 } else { 1 + 2 * i }
+
+    // Each note so far has its two gestures, which take just its beats.
     invariant every done in 0..i { plays_entry(gestures, entries, done, is_looped) }
     invariant if i > 0 {
       lap_ticks(gestures) == beats_in(entries[..i]) * beat * ticks_per_millisecond

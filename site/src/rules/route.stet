@@ -130,7 +130,6 @@ fn best_laps(goals: [Goal]) -> List<Route> {
   starts = goals[0].spots()
   var laps = List<Route>()
   for at, start in starts {
-    invariant every route in laps { meets(route.spots, goals) }
     invariant every other: List<Spot> {
       if meets(other, goals) and starts[..at].has(other[0]) { is_matched_as_lap(other, laps) }
     }
@@ -165,6 +164,8 @@ fn best_to_each_end(goals: [Goal]) -> List<Route> {
   var routes: List<Route> = [Route {}]
   for at, goal in goals {
     invariant every route in routes { meets(route.spots, goals[..at]) }
+
+    // No path is better than the route that's kept to its last spot.
     invariant every other: List<Spot> {
       if meets(other, goals[..at]) { is_matched(other, routes) }
     }
