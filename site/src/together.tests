@@ -14,7 +14,13 @@ table Place | harmonic: Int | position: Int | label: Str | millihertz: Int {
 }
 
 // A finger that's already down moves to the place.
-type Step = touch(finger: Int, Place) | lift(finger: Int) | toggle_space | play_or_stop | leave
+type Step =
+  | touch(finger: Int, Place)
+  | lift(finger: Int)
+  | toggle_space
+  | play_or_stop
+  | switch_loop
+  | leave
 
 // Who has the horn. A key or a finger that was down before a performance no longer counts.
 data Model {
@@ -67,6 +73,10 @@ fn Session.act(edit self, step: Step) {
       @tab.press_in(css(".transport button"), "enter")
       @model = Model { place: :low, is_performing: not @model.is_performing }
     }
+    :switch_loop => {
+      @tab.click("Loop")
+      @model = Model { place: @model.place }
+    }
     :leave => {
       @tab.hide()
       @tab.show()
@@ -76,11 +86,12 @@ fn Session.act(edit self, step: Step) {
 }
 
 fn any_step(edit rng: random.Rng) -> Step {
-  match rng.below(12) {
+  match rng.below(13) {
     0..=4 => :touch(1 + rng.below(2), Place.all[rng.below(4)])
     5..=7 => :lift(1 + rng.below(2))
     8..=9 => :toggle_space
     10 => :play_or_stop
+    11 => :switch_loop
     else => :leave
   }
 }

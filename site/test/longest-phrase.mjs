@@ -51,6 +51,11 @@ await withSite(async (open) => {
     assert.deepEqual(await each.texts(".mistakes p, .refusals p"), []);
   }
 
+  // A lap has one move more, which is no smear.
+  await typed.run(() => document.querySelector("[role=switch]").click());
+  await typed.until(() => location.hash.startsWith("#loop"));
+  assert.deepEqual(await typed.texts(".summary dd"), ["49,300 cm", "200 cm", "999", "49,100 cm"]);
+
   // Pinning the very last note to fifth position changes only its word, and loses the last smear.
   await reloaded.run(() => document.querySelector("#entry-999 .note").click());
   await reloaded.until(() => document.querySelector(".choices") !== null);
@@ -60,6 +65,11 @@ await withSite(async (open) => {
   assert.equal((await reloaded.texts(".score .granted")).length, 998);
   assert.equal((await reloaded.texts("#entry-998 .join .refused")).length, 1);
   for (const each of [typed, reloaded]) await each.close();
+
+  // Each F♯4 has three positions to start a lap from. The way back makes the E3 second, not seventh.
+  const lap = await open(`/#loop&phrase=${"F%234,".repeat(997)}Bb2,C3,E3`);
+  assert.equal((await lap.texts(".score .note b")).join(""), `${"3".repeat(997)}162`);
+  await lap.close();
 
   const linked = await open(`/#phrase=${"F,".repeat(5000)}`);
   assert.equal((await linked.texts(".score li")).length, 1000);
