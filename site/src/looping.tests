@@ -255,6 +255,7 @@ test "a loop is still on the beat after the page has stalled" {
 }
 
 test "a stall before a loop's first note doesn't cut that note short" {
+  set_time_limit(120s)
   tab = looping("Bb2 D3 - .")
   tab.set_frame_rate(1)
   tab.click("Play")

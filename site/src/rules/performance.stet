@@ -87,6 +87,13 @@ pub fn Performance.advance(edit self, milliseconds: Size, speed: Size = 100) -> 
   claim @at == old @at
     or @at == if @is_looped and old @at + 1 == @gestures.size { 1 } else { old @at + 1 }
 
+  // The present gesture is what's played, and it ends just when its time is up.
+  claim if result is some(pose) {
+    present = @gestures[old @at]
+    (pose.entry, pose.is_blowing) == (present.entry, present.is_blowing)
+      and (@at != old @at) == (due >= ticks_in(@gestures[..old @at + 1]))
+  }
+
   // The beat never slips, since no time is lost or gained but whole laps.
   claim if @is_looped { (due - clock(self)) % lap_ticks(@gestures) == 0 }
   claim if result is not none and @at >= old @at { clock(self) == due }
