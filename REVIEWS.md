@@ -36,3 +36,33 @@ These are known or look deliberate, but could hurt a player.
 - **May the beat slip on a slow device?** README.md allows it below two frames a beat, and the page doesn't say when it happens. At 8 frames a second and top speed, a lap of four notes took about 1,045 ms in place of 914, every time.
 - **Should a loop keep a phone awake, or go on behind another window?** Going to another tab ended it, and the page never asks to keep the screen on. So a phone's auto-lock should end a hands-free loop too, though that wasn't tried.
 - **Should `F♮3` be a note?** The field takes ♭ and ♯, and the staff draws ♮, but `F♮3` "isn't a note". Nor do thin or ideographic spaces separate words. Both are explained as mistakes.
+
+## 2027-01-08, a second look (19fbcf8)
+
+One new bug, in following a phrase on a phone that's zoomed in. No pitch or mark was wrong. The code hasn't changed since the review above, so its two bugs still stand.
+
+### Tried
+
+All of it was in the built page, in headless Chromium, with touch emulated. No real phone, screen reader or other browser was tried.
+
+- The staff, read back from what's drawn, with its signs and ledger lines, in 300 drawn phrases of 2,956 notes in all. A drag of 1,500 moves and 269 cracks, against a separate model of the horn's grip.
+- The pitch at the loudspeaker all through six pressed marks, both smears and cracks. A phrase from E1 to D5 at full breath, sampled at 8, 16 and 96 kHz. Audio that's suspended in a loop, and a return from another page. Six minutes of a loop at top speed, in which memory leveled off.
+- 1,144 drawn steps of typing, examples, Loop, pasted links, Back and Forward, against a model of the history. Twelve differed, and those that were traced came from the address's lag, which is the second question below. Undo and an input method in the field, an example pressed twice, the sliders after Back, and hosting in a folder.
+- Every popover of a phrase at eight sizes from 320 by 568, tooltips after an edit, a pinch zoom, high contrast and printing.
+
+### Bugs
+
+**1. On a phone that's zoomed in, a playing phrase undoes a scroll by hand, and leaves Stop off the screen.**
+
+- Input: at 390 by 800, open `Bb2 C3 D3` written out 16 times, with Loop on or off. Scroll to Play, pinch to twice the size with Play still in view, and press it. After 10 s, drag a finger 300 pixels down the screen to go back toward Stop, and let go.
+- Right: Stop stays in view, and after the drag the page stays where it was left. README.md promises both while a phrase plays, and so does the ticket's case 7.
+- Seen: Stop is off the screen before the drag. The drag moves the page back 159 of its pixels, but at the next note it jumps forward all 159, and goes on following. With Loop on, the sound doesn't end by itself either.
+- It's the same at 1.7 times. At 1.5, Stop was lost but the drag held, and with no zoom both were right.
+
+### For the owner to decide
+
+Nothing promises these, but they could hurt a player.
+
+- **Should the staff be readable on paper, and in a light high-contrast theme?** In both, the clef, the stems, the accidentals and the one-beat notes are almost white on white. Only the held notes stand out, and they're solid black, like one-beat notes. The positions and names are still clear.
+- **May Back lose the last keys that were typed?** README.md allows that only for a reload. The address lags once there have been about 50 keys in 10 s. After 66 keys at eight a second, ending in `F3 Eb3`, Back a quarter of a second later and then Forward gave `F3 E`, which is another note. An example or Loop that's pressed during the lag loses nothing, unless Back follows within about half a second.
+- **Should the staff show how long a long note or a rest is?** `B#3 - - - - . .` plays for five beats and rests for two, but is drawn as a whole note and one "rest". Someone who reads it along with a loop would come in early.
