@@ -3,27 +3,12 @@
 // since it has no audio thread.
 import assert from "node:assert/strict";
 import { withSite } from "./helpers/chromium.mjs";
+import { peak, period, record } from "./helpers/ear.mjs";
 
 // These come from the physics and from concert pitch, and not from the page's code.
 const closedTube = 343 / (2 * 2.943);
 const concert = (midi) => 440 * 2 ** ((midi - 69) / 12);
 const centsAllowed = 2;
-
-// Runs in the tab. It stands for a sound card of this rate, and records all that's sent to it.
-function record(sampleRate) {
-  window.AudioContext = class extends AudioContext {
-    constructor() {
-      super({ sampleRate });
-      window.ear = new AnalyserNode(this, { fftSize: 16384 });
-    }
-  };
-
-  const connect = AudioNode.prototype.connect;
-  AudioNode.prototype.connect = function (target, ...rest) {
-    if (target === this.context.destination) connect.call(this, ear);
-    return connect.call(this, target, ...rest);
-  };
-}
 
 // This waits by the audio's own clock, so a busy machine only makes it take longer.
 async function listen(tab, state) {
@@ -37,28 +22,6 @@ async function listen(tab, state) {
     ear.getFloatTimeDomainData(samples);
     return { samples: [...samples], rate: ear.context.sampleRate };
   });
-}
-
-const peak = (samples) => Math.max(...samples.map(Math.abs));
-
-// The shortest time, in samples, after which the sound repeats.
-function period(samples) {
-  const half = samples.slice(0, samples.length / 2);
-  const unlike = (lag) => half.reduce((sum, it, i) => sum + (it - samples[i + lag]) ** 2, 0);
-  let before = 0, here = unlike(1), worst = 0;
-  for (let lag = 1; lag < half.length; lag++) {
-    const after = unlike(lag + 1);
-    worst = Math.max(worst, here);
-
-    // The true dip is between two samples, at the bottom of a parabola through these three.
-    if (here < worst / 10 && here <= before && here < after) {
-      return lag + (before - after) / (2 * (before - 2 * here + after));
-    }
-
-    [before, here] = [here, after];
-  }
-
-  assert.fail("the sound has no pitch");
 }
 
 async function expectPitch(tab, what, hertz) {
@@ -91,9 +54,7 @@ await withSite(async (open) => {
     await tab.mouse("mouseReleased", bottom);
     assert(peak((await listen(tab, "Silent")).samples) < 0.001, "the note outlasts the breath");
 
-    const play = await tab.middleOf(".transport button");
-    await tab.mouse("mousePressed", play);
-    await tab.mouse("mouseReleased", play);
+    await tab.click(".transport button");
     await expectPitch(tab, "a phrase's A3", 220);
     await tab.close();
   }

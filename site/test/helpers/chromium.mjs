@@ -12,8 +12,9 @@ const patience = 60_000;
 
 const types = { ".html": "text/html", ".js": "text/javascript", ".svg": "image/svg+xml" };
 
-async function serve(site) {
+async function serve(site, host) {
   const server = createServer(async (request, response) => {
+    if ((await host.answer()) === "drop") return request.socket.destroy();
     const path = new URL(request.url, "http://127.0.0.1").pathname.replace(/\/$/, "/index.html");
     const body = await readFile(join(site, path)).catch(() => null);
     response.writeHead(body ? 200 : 404, { "content-type": types[extname(path)] ?? "text/plain" });
@@ -88,6 +89,11 @@ async function openTab(sendToBrowser, url, prepare = () => {}, ...prepareWith) {
 
     mouse: (type, at) =>
       send("Input.dispatchMouseEvent", { type, ...at, button: "left", clickCount: 1 }),
+    async click(selector) {
+      const at = await tab.middleOf(selector);
+      for (const type of ["mousePressed", "mouseReleased"]) await tab.mouse(type, at);
+    },
+
     space: (type) => send("Input.dispatchKeyEvent", { type, key: " ", code: "Space" }),
     close: () => sendToBrowser("Target.closeTarget", { targetId }),
   };
@@ -101,15 +107,17 @@ async function openTab(sendToBrowser, url, prepare = () => {}, ...prepareWith) {
 }
 
 // Calls `steps` with a function that opens one of the site's addresses, and cleans up afterward.
+// It's also given the host, whose `answer` runs at each request, and can wait or return "drop".
 export async function withSite(steps) {
-  const server = await serve(process.env.SITE);
+  const host = { answer() {} };
+  const server = await serve(process.env.SITE, host);
   const origin = `http://127.0.0.1:${server.address().port}`;
   const profile = await mkdtemp(join(tmpdir(), "lips-"));
   const browser = launch(profile);
   const exited = once(browser, "exit");
   const send = connect(browser);
   try {
-    await steps((address, ...rest) => openTab(send, origin + address, ...rest));
+    await steps((address, ...rest) => openTab(send, origin + address, ...rest), host);
   } finally {
     browser.kill();
     await exited;
