@@ -14,6 +14,28 @@ const untilOver = (tab) =>
 const untilAt = (tab, entry) =>
   tab.until((it) => document.querySelector(`#entry-${it}[aria-current=true]`) !== null, entry);
 
+// Each way to have the page play "Bb2 D3", and the notes that it begins with.
+const starts = [
+  { fragment: "phrase=Bb2,D3", target: playOrStop, begins: ["B♭2", "D3"] },
+  { fragment: "loop&phrase=Bb2,D3", target: playOrStop, begins: ["B♭2", "D3", "B♭2"] },
+  { fragment: "phrase=Bb2,D3", target: "#entry-1 .note", begins: ["D3"] },
+  { fragment: "phrase=Bb2,D3", target: "#entry-0 .join", begins: ["B♭2"] },
+];
+
+const stops = {
+  Stop: (tab) => tab.click(playOrStop),
+  "the Loop switch": (tab) => tab.click("[role=switch]"),
+  "an example": (tab) => tab.click(".examples button"),
+  "a press on the chart": (tab) => tab.click("#chart"),
+  "another window": (tab) => tab.run(() => dispatchEvent(new Event("blur"))),
+};
+
+// Draws the same numbers on every run.
+let seed = 1;
+const drawBelow = (limit) => (seed = (seed * 48_271) % 2_147_483_647) % limit;
+
+const saysLoading = () => /sound is loading/.test(document.body.innerText);
+
 await withSite(async (open, host) => {
   async function openLate(fragment, milliseconds) {
     host.answer = () => {};
@@ -41,4 +63,39 @@ await withSite(async (open, host) => {
   await untilOver(pressed);
   assert.deepEqual(await notesPlayed(pressed), ["F3"]);
   await pressed.close();
+
+  // However it's started, and whenever the host answers, it's heard from its first note.
+  for (const { fragment, target, begins } of starts) {
+    const late = 200 + drawBelow(1300);
+    const tab = await openLate(fragment, late);
+    await tab.click(target);
+    if (fragment.startsWith("loop")) for (const it of [1, 0, 1]) await untilAt(tab, it);
+    else await untilOver(tab);
+    const played = await notesPlayed(tab);
+    const report = `${target} at #${fragment}, ${late} ms late, played ${played}`;
+    assert.deepEqual(played.slice(0, begins.length), begins, report);
+    await tab.close();
+  }
+
+  // However it's stopped while it waits, it never sounds.
+  for (const [way, stop] of Object.entries(stops)) {
+    const { fragment, target } = starts[drawBelow(starts.length)];
+    const tab = await openLate(fragment, 0);
+    const held = Promise.withResolvers();
+    host.answer = () => held.promise;
+    await tab.click(target);
+    await sleep(drawBelow(1000));
+    assert(await tab.run(saysLoading), `${target} doesn't say that it's waiting`);
+    assert.deepEqual(await notesPlayed(tab), []);
+    await stop(tab);
+    await untilOver(tab);
+    await tab.run(() => new Promise(requestAnimationFrame));
+    assert(!(await tab.run(saysLoading)), `the notice outlasts ${way}`);
+    await notesPlayed(tab);
+
+    held.resolve();
+    await tab.until(() => ear.context.currentTime > ear.connectedAt + 0.8);
+    assert.deepEqual(await notesPlayed(tab), [], `${target} plays after ${way}`);
+    await tab.close();
+  }
 });

@@ -12,7 +12,8 @@ export function record(sampleRate) {
 
   const connect = AudioNode.prototype.connect;
   AudioNode.prototype.connect = function (target, ...rest) {
-    if (target === this.context.destination) connect.call(this, this.context.ear);
+    const { destination, ear, currentTime } = this.context;
+    if (target === destination) connect.call(this, ear).connectedAt = currentTime;
     return connect.call(this, target, ...rest);
   };
 }
@@ -47,13 +48,13 @@ const timeToFade = 0.5;
 
 // Runs in the tab. At every frame, it keeps the note that's shown and the latest samples.
 function film() {
-  window.frames_seen = [];
+  window.framesSeen = [];
   const samples = new Float32Array(16384);
   const text = (selector) => document.querySelector(selector).textContent;
   (function keepFrame() {
     const time = window.ear?.context.currentTime ?? 0;
     window.ear?.getFloatTimeDomainData(samples);
-    frames_seen.push({
+    framesSeen.push({
       time,
       name: text(".readout .state b") === "Silent" ? null : text(".readout .name"),
       hertz: Number(text(".readout .sum").match(/([\d.]+) Hz/)[1]),
@@ -78,7 +79,7 @@ function isHeard({ samples, hertz }) {
 // it all the while. Any sound that the page didn't show is a failure.
 export async function notesPlayed(tab) {
   const frames = await tab.run(() =>
-    frames_seen.splice(0).map((frame) => ({ ...frame, samples: [...frame.samples] })),
+    framesSeen.splice(0).map((frame) => ({ ...frame, samples: [...frame.samples] })),
   );
   const stretches = [];
   for (const frame of frames) {
