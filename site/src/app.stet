@@ -72,6 +72,8 @@ view SoundNotice() {
     <p class="notice" role="alert">
       "There's no sound. It needs Web Audio, and an https or localhost address."
     </p>
+  } else if speaker.status == :loading and player.trombone.is_blowing {
+    <p class="notice late">"The sound is loading…"</p>
   } else if speaker.status == :asleep and player.trombone.is_blowing {
     <p class="notice late">"Let go and press again to turn on the sound."</p>
   }

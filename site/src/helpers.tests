@@ -6,6 +6,7 @@ pub data QuietSpeaker {}
 
 pub QuietSpeaker is Speaker {
   fn prepare(self) {}
+  fn wait_for_sound(self) -> Speaker.wait_for_sound { :ok }
   fn play(self, _tone: Tone) {}
 }
 

@@ -34,6 +34,23 @@ const stops = {
 let seed = 1;
 const drawBelow = (limit) => (seed = (seed * 48_271) % 2_147_483_647) % limit;
 
+// Runs in the tab. The sound card wakes this long after the synthesizer has loaded.
+function wakeLate(milliseconds) {
+  const sleep = (time) => new Promise((resolve) => setTimeout(resolve, time));
+  window.AudioContext = class extends AudioContext {
+    constructor() {
+      super();
+      this.suspend();
+    }
+
+    async resume() {
+      while (this.ear.connectedAt === undefined) await sleep(10);
+      await sleep(milliseconds);
+      return super.resume();
+    }
+  };
+}
+
 const saysLoading = () => /sound is loading/.test(document.body.innerText);
 
 await withSite(async (open, host) => {
@@ -96,6 +113,16 @@ await withSite(async (open, host) => {
     held.resolve();
     await tab.until(() => ear.context.currentTime > ear.connectedAt + 0.8);
     assert.deepEqual(await notesPlayed(tab), [], `${target} plays after ${way}`);
+    await tab.close();
+  }
+
+  // A sound card can be slow too. If it hasn't woken in time, the whole phrase is silent.
+  for (const [late, expected] of [[1000, notes], [3600, notes.map((it) => `${it} (silent)`)]]) {
+    const tab = await openLate(phrase, 0);
+    await tab.run(wakeLate, late);
+    await tab.click(playOrStop);
+    await untilOver(tab);
+    assert.deepEqual(await notesPlayed(tab), expected, `with the sound card ${late} ms late`);
     await tab.close();
   }
 });

@@ -3,10 +3,15 @@ import browser
 import sound
 import ./synth { Synth, Tone }
 
+// A browser that has no sound card may never answer a request to wake.
+const longest_waking = 3s
+
 // This is a port so that a page test can hear what's played.
 pub port Speaker {
   // A browser only lets sound start at a press, so call this there if the first note comes later.
   prepare()
+  // Returns once a tone would be heard at once, or else when it's known that none will be.
+  wait_for_sound() within forever
   play(tone: Tone)
 }
 
@@ -14,13 +19,19 @@ pub data BrowserSpeaker {}
 
 pub BrowserSpeaker is Speaker {
   fn prepare(self) { start_audio() }
+
+  fn wait_for_sound(self) -> Speaker.wait_for_sound {
+    await settle()
+    :ok
+  }
+
   fn play(self, tone: Tone) { request(tone) }
 }
 
 // A phone keeps sound asleep until the end of the first touch.
-pub type Status = asleep | awake | unavailable
+pub type Status = off | loading | asleep | awake | unavailable
 
-pub var status = Status.asleep
+pub var status = Status.off
 var audio: AudioContext? = none
 var wanted = Tone {}
 
@@ -30,17 +41,39 @@ fn request(tone: Tone) {
 }
 
 fn start_audio() {
-  if @audio is none {
-    if window.supports("AudioContext") { @audio = AudioContext() } else { @status = :unavailable }
+  if @status == :off {
+    if not window.supports("AudioContext") { return give_up() }
+    @audio = AudioContext()
+    @status = :loading
   }
 
-  if @audio is some(context) and @status == :asleep { wake(context) }
+  if @audio is some(context) and @status != :awake { wake(context) }
+}
+
+// Sound that came after this would join a phrase in the middle.
+fn give_up() {
+  wake.stop()
+  if @audio.take() is some(context) { close(context) }
+  @status = :unavailable
+}
+
+action close(context: AudioContext) {
+  overlap if running
+
+  await context.close() catch _ {}
+}
+
+fn settle() {
+  await until @status != :loading
+  if @status != :asleep { return }
+  await race(() => await until @status != :asleep, () => await sleep(longest_waking))
+  if @status == :asleep { give_up() }
 }
 
 action wake(context: AudioContext) {
   restart if running
 
-  await context.resume() catch _ { @status = :unavailable }
+  await context.resume() catch _ { give_up() }
 }
 
 task feed_synth {
@@ -49,11 +82,12 @@ task feed_synth {
   context = @audio else return
   rate = F64(context.sample_rate)
   var (node, kept) = await sound.keep(context, () => Synth(rate), Synth.fill) else {
-    @status = :unavailable
-    return
+    return give_up()
   }
 
+  // It isn't ready until the audio thread has answered.
   node.connect(context.destination)
+  await kept.run((edit it) => it.play(Tone {}))
   context.on_statechange(_ => read_status(context))
   read_status(context)
   loop {

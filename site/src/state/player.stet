@@ -34,6 +34,9 @@ var show: Performance? = none
 pub live is_performing = @show is not none
 pub live is_playing_phrase = @show?.is_whole_phrase else false
 
+// A performance doesn't begin until it can be heard, or it's known that it can't.
+pub live is_waiting = wait_for_sound.running
+
 // The note of the score that the performance has reached.
 pub var current_entry: Int? = none
 
@@ -125,6 +128,7 @@ pub fn end_breath(breath: Breath) {
 pub fn fall_silent() {
   @heading = none
   @show = none
+  wait_for_sound.stop()
   @current_entry = none
   @breaths.clear()
   set_blowing(false)
@@ -134,6 +138,13 @@ pub fn perform(take wanted: Performance) {
   fall_silent()
   @show = wanted
   Speaker.prepare()
+  wait_for_sound()
+}
+
+action wait_for_sound() {
+  restart if running
+
+  _ = await Speaker.wait_for_sound()
 }
 
 pub fn stop_performing() {
@@ -141,6 +152,7 @@ pub fn stop_performing() {
 }
 
 fn continue_performance(milliseconds: Size) {
+  if @is_waiting { return }
   edit playing = @show else return
   pose = playing.advance(milliseconds, speed: @speed) else return fall_silent()
   @current_entry = pose.entry
@@ -167,7 +179,7 @@ fn observe(milliseconds: Size) {
   if not @is_performing { @progress.watch(@trombone, milliseconds) }
 }
 
-live is_moving = @is_performing or @trombone.is_blowing or @heading is not none
+live is_moving = (@is_performing and not @is_waiting) or @trombone.is_blowing or @heading is not none
 
 task keep_time {
   run while @is_moving or not @recent.strokes.is_empty()

@@ -97,6 +97,10 @@ view Transport() {
         on.input={player.set_speed(value)}
       />
     </label>
+    // This is by Stop, since on a phone the chart and its notices may have scrolled away.
+    <div class="waiting" role="status">
+      if player.is_waiting { <p>"The sound is loading…"</p> }
+    </div>
   </div>
 }
 
