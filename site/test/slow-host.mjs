@@ -3,14 +3,11 @@
 import assert from "node:assert/strict";
 import { setTimeout as sleep } from "node:timers/promises";
 import { withSite } from "./helpers/chromium.mjs";
-import { notesPlayed, openListening } from "./helpers/ear.mjs";
+import { notesPlayed, openListening, play, playOrStop, untilOver } from "./helpers/ear.mjs";
 
 const phrase = "phrase=Bb2,D3,F3,Bb3";
 const notes = ["B♭2", "D3", "F3", "B♭3"];
-const playOrStop = ".transport button";
 
-const untilOver = (tab) =>
-  tab.until((it) => document.querySelector(it).textContent === "Play", playOrStop);
 const untilAt = (tab, entry) =>
   tab.until((it) => document.querySelector(`#entry-${it}[aria-current=true]`) !== null, entry);
 
@@ -63,9 +60,7 @@ await withSite(async (open, host) => {
 
   for (const late of [600, 3000]) {
     const tab = await openLate(phrase, late);
-    await tab.click(playOrStop);
-    await untilOver(tab);
-    assert.deepEqual(await notesPlayed(tab), notes, `Play, with the host ${late} ms late`);
+    assert.deepEqual(await play(tab), notes, `Play, with the host ${late} ms late`);
     await tab.close();
   }
 
@@ -76,9 +71,7 @@ await withSite(async (open, host) => {
   await looped.close();
 
   const pressed = await openLate(phrase, 3000);
-  await pressed.click("#entry-2 .note");
-  await untilOver(pressed);
-  assert.deepEqual(await notesPlayed(pressed), ["F3"]);
+  assert.deepEqual(await play(pressed, "#entry-2 .note"), ["F3"]);
   await pressed.close();
 
   // However it's started, and whenever the host answers, it's heard from its first note.
@@ -120,9 +113,7 @@ await withSite(async (open, host) => {
   for (const [late, expected] of [[1000, notes], [3600, notes.map((it) => `${it} (silent)`)]]) {
     const tab = await openLate(phrase, 0);
     await tab.run(wakeLate, late);
-    await tab.click(playOrStop);
-    await untilOver(tab);
-    assert.deepEqual(await notesPlayed(tab), expected, `with the sound card ${late} ms late`);
+    assert.deepEqual(await play(tab), expected, `with the sound card ${late} ms late`);
     await tab.close();
   }
 });

@@ -102,3 +102,15 @@ export async function notesPlayed(tab) {
     return steady.every(isHeard) ? name : `${name} (in part)`;
   });
 }
+
+export const playOrStop = ".transport button";
+
+export const untilOver = (tab) =>
+  tab.until((it) => document.querySelector(it).textContent === "Play", playOrStop);
+
+// Presses Play, a note or a mark, and gives the notes once it has ended.
+export async function play(tab, target = playOrStop) {
+  await tab.click(target);
+  await untilOver(tab);
+  return notesPlayed(tab);
+}
