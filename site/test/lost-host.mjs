@@ -2,11 +2,87 @@
 // Plays the built page while its connection comes and goes.
 import assert from "node:assert/strict";
 import { withSite } from "./helpers/chromium.mjs";
-import { openListening, play } from "./helpers/ear.mjs";
+import { drawBelow } from "./helpers/draw.mjs";
+import { notesPlayed, openListening, play, playOrStop, untilOver } from "./helpers/ear.mjs";
 
 const notes = ["B♭2", "D3", "F3", "B♭3"];
 const silent = (names) => names.map((name) => `${name} (silent)`);
 const notices = async (tab) => (await tab.texts(".notice, .waiting p")).join(" ");
+
+const now = () => ear.context.currentTime;
+
+// A breath doesn't wait for the sound, so this gives what's played once that has come.
+async function breathe(tab) {
+  await tab.run(() => document.querySelector("#chart").focus());
+  await tab.space("keyDown");
+  await tab.until(() => ear.context.currentTime > ear.connectedAt + 0.5);
+  await notesPlayed(tab);
+  await tab.until((end) => ear.context.currentTime > end, (await tab.run(now)) + 0.3);
+  const played = await notesPlayed(tab);
+  await tab.space("keyUp");
+  return played;
+}
+
+// Each way to ask for a sound in the phrase "Bb3 Bb3", and what it plays.
+const presses = [
+  [(tab) => play(tab), ["B♭3", "B♭3"]],
+  [(tab) => play(tab, "#entry-1 .note"), ["B♭3"]],
+  [breathe, ["B♭3"]],
+];
+
+// Plays, and stops once the host has the request, which it meets with this answer.
+async function giveUpWaiting(tab, host, answer) {
+  const asked = Promise.withResolvers();
+  host.answer = () => (asked.resolve(), answer);
+  await tab.click(playOrStop);
+  await asked.promise;
+  await tab.click(playOrStop);
+}
+
+// Each way for a connection to fail. One that returns a function has more to do at the next press.
+const outages = {
+  async "dropped again and again"(tab, host) {
+    host.answer = () => "drop";
+    for (let left = 2 + drawBelow(2); left > 0; left--) {
+      const [press, names] = presses[drawBelow(2)];
+      assert.deepEqual(await press(tab), silent(names));
+      assert.match(await notices(tab), /connection/);
+    }
+  },
+
+  async "back in the middle of a phrase"(tab, host) {
+    host.answer = () => "drop";
+    await tab.click(playOrStop);
+    await tab.until(() => document.querySelector(".notice") !== null);
+    host.answer = () => {};
+    await untilOver(tab);
+    assert.deepEqual(await notesPlayed(tab), silent(["B♭3", "B♭3"]));
+  },
+
+  async "refused only after the next press"(tab, host) {
+    const held = Promise.withResolvers();
+    await giveUpWaiting(tab, host, held.promise);
+    return () => setTimeout(held.resolve, 500, "refuse");
+  },
+
+  "never answered": (tab, host) => giveUpWaiting(tab, host, new Promise(() => {})),
+};
+
+// Each of these runs in the tab, and takes away something else that sound needs.
+const lacks = [
+  [() => delete window.AudioContext, /^There's no sound\. It needs Web Audio/],
+  [
+    () => {
+      Object.defineProperty(window, "isSecureContext", { value: false });
+      delete BaseAudioContext.prototype.audioWorklet;
+    },
+    /^There's no sound\..* an https or localhost address/,
+  ],
+  [
+    () => (AudioContext.prototype.resume = () => Promise.reject(new DOMException("no device"))),
+    /^There's no sound\. The browser wouldn't start it/,
+  ],
+];
 
 await withSite(async (open, host) => {
   const tab = await openListening(open, "/#phrase=Bb2,D3,F3,Bb3");
@@ -20,9 +96,25 @@ await withSite(async (open, host) => {
   assert.doesNotMatch(notice, /Web Audio|address/);
   await tab.close();
 
-  const mute = await openListening(open, "/#phrase=Bb2,D3,F3,Bb3");
-  await mute.run(() => delete window.AudioContext);
-  assert.deepEqual(await play(mute), silent(notes));
-  assert.match(await notices(mute), /^There's no sound\. It needs Web Audio/);
-  await mute.close();
+  // Whatever went wrong, the first press after it's over is heard whole, and leaves no notice.
+  for (const [i, [name, outage]] of Object.entries(outages).entries()) {
+    const tab = await openListening(open, "/#phrase=Bb3,Bb3");
+    const atNextPress = await outage(tab, host);
+    host.answer = () => {};
+    atNextPress?.();
+    const [press, names] = presses[(i + 2) % presses.length];
+    assert.deepEqual(await press(tab), names, `after the outage "${name}"`);
+    assert.equal(await notices(tab), "");
+    await tab.close();
+  }
+
+  // Where sound can't be had, Play runs silently to the end, and the notice has the true reason.
+  for (const [takeAway, reason] of lacks) {
+    const mute = await openListening(open, "/#phrase=Bb2,D3,F3,Bb3");
+    await mute.run(takeAway);
+    assert.deepEqual(await play(mute), silent(notes));
+    assert.match(await notices(mute), reason);
+    assert.doesNotMatch(await notices(mute), /connection/);
+    await mute.close();
+  }
 });

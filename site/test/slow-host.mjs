@@ -3,6 +3,7 @@
 import assert from "node:assert/strict";
 import { setTimeout as sleep } from "node:timers/promises";
 import { withSite } from "./helpers/chromium.mjs";
+import { drawBelow } from "./helpers/draw.mjs";
 import { notesPlayed, openListening, play, playOrStop, untilOver } from "./helpers/ear.mjs";
 
 const phrase = "phrase=Bb2,D3,F3,Bb3";
@@ -26,10 +27,6 @@ const stops = {
   "a press on the chart": (tab) => tab.click("#chart"),
   "another window": (tab) => tab.run(() => dispatchEvent(new Event("blur"))),
 };
-
-// Draws the same numbers on every run.
-let seed = 1;
-const drawBelow = (limit) => (seed = (seed * 48_271) % 2_147_483_647) % limit;
 
 // Runs in the tab. The sound card wakes this long after the synthesizer has loaded.
 function wakeLate(milliseconds) {

@@ -14,7 +14,9 @@ const types = { ".html": "text/html", ".js": "text/javascript", ".svg": "image/s
 
 async function serve(site, host) {
   const server = createServer(async (request, response) => {
-    if ((await host.answer()) === "drop") return request.socket.destroy();
+    const answer = await host.answer();
+    if (answer === "drop") return request.socket.destroy();
+    if (answer === "refuse") return response.writeHead(503).end();
     const path = new URL(request.url, "http://127.0.0.1").pathname.replace(/\/$/, "/index.html");
     const body = await readFile(join(site, path)).catch(() => null);
     response.writeHead(body ? 200 : 404, { "content-type": types[extname(path)] ?? "text/plain" });
@@ -107,7 +109,8 @@ async function openTab(sendToBrowser, url, prepare = () => {}, ...prepareWith) {
 }
 
 // Calls `steps` with a function that opens one of the site's addresses, and cleans up afterward.
-// It's also given the host, whose `answer` runs at each request, and can wait or return "drop".
+// It's also given the host, whose `answer` runs at each request. That can wait, and can return
+// "drop" or "refuse".
 export async function withSite(steps) {
   const host = { answer() {} };
   const server = await serve(process.env.SITE, host);
