@@ -68,10 +68,8 @@ view KeysHint() {
 }
 
 view SoundNotice() {
-  if speaker.status == :unavailable {
-    <p class="notice" role="alert">
-      "There's no sound. It needs Web Audio, and an https or localhost address."
-    </p>
+  if speaker.status is :failed(trouble) {
+    <p class="notice" role="alert">"There's no sound. {trouble.explanation}"</p>
   } else if speaker.status == :loading and player.trombone.is_blowing {
     <p class="notice late">"The sound is loading…"</p>
   } else if speaker.status == :asleep and player.trombone.is_blowing {

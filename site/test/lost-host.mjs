@@ -71,6 +71,7 @@ const outages = {
 // Each of these runs in the tab, and takes away something else that sound needs.
 const lacks = [
   [() => delete window.AudioContext, /^There's no sound\. It needs Web Audio/],
+  [() => delete window.AudioWorkletNode, /^There's no sound\. It needs Web Audio/],
   [
     () => {
       Object.defineProperty(window, "isSecureContext", { value: false });

@@ -116,6 +116,7 @@ fn set_blowing(is_blowing: Bool) {
 pub fn start_breath(breath: Breath) {
   stop_performing()
   if not @breaths.has(breath) { @breaths.push(breath) }
+  Speaker.prepare()
   set_blowing(true)
 }
 
@@ -179,7 +180,8 @@ fn observe(milliseconds: Size) {
   if not @is_performing { @progress.watch(@trombone, milliseconds) }
 }
 
-live is_moving = (@is_performing and not @is_waiting) or @trombone.is_blowing or @heading is not none
+live is_moving =
+  (@is_performing and not @is_waiting) or @trombone.is_blowing or @heading is not none
 
 task keep_time {
   run while @is_moving or not @recent.strokes.is_empty()
