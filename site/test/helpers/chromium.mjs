@@ -65,6 +65,8 @@ async function openTab(sendToBrowser, url, prepare = () => {}, ...prepareWith) {
   const call = (code, args) => `(${code})(...${JSON.stringify(args)})`;
 
   const tab = {
+    send,
+
     async run(code, ...args) {
       const options = { expression: call(code, args), awaitPromise: true, returnByValue: true };
       const { result, exceptionDetails } = await send("Runtime.evaluate", options);
