@@ -2,6 +2,7 @@
 // Plays the built page on a phone that's pinched and dragged. A page test can't see a pinch.
 import assert from "node:assert/strict";
 import { withSite } from "./helpers/chromium.mjs";
+import { drawBelow } from "./helpers/draw.mjs";
 
 const stop = ".transport button";
 
@@ -36,6 +37,7 @@ async function touch(tab, from, to) {
     return tab.send("Input.dispatchTouchEvent", { type, touchPoints });
   }
 
+  const before = await tab.run(view);
   await send("touchStart", from);
   for (let step = 1; step <= 18; step++) {
     const part = Math.min(step / 10, 1);
@@ -44,12 +46,13 @@ async function touch(tab, from, to) {
   }
 
   await send("touchEnd", []);
+  assert.notDeepEqual(await tab.run(view), before, "the touch didn't move the page");
 }
 
 // Gives a phone at top speed, with Play in the middle of the screen at this zoom.
-async function openPhone(open, scale) {
-  const tab = await open(`/#loop&phrase=${"Bb2,C3,D3,".repeat(16)}`);
-  const size = { width: 390, height: 800, deviceScaleFactor: 1, mobile: true };
+async function openPhone(open, phrase, height, scale) {
+  const tab = await open(`/#loop&phrase=${phrase}`);
+  const size = { width: 390, height, deviceScaleFactor: 1, mobile: true };
   await tab.send("Emulation.setDeviceMetricsOverride", size);
   await tab.send("Emulation.setTouchEmulationEnabled", { enabled: true });
   await tab.send("Emulation.setPageScaleFactor", { pageScaleFactor: scale });
@@ -70,14 +73,51 @@ async function pressPlay(tab) {
   }
 }
 
-await withSite(async (open) => {
-  const tab = await openPhone(open, 2);
+const drag = (tab, x, y) => touch(tab, [[100, 330]], [[100 + x, 330 + y]]);
+
+function pinch(tab, from, to) {
+  const fingers = (gap) => [[195 - gap / 2, 330], [195 + gap / 2, 330]];
+  return touch(tab, fingers(from), fingers(to));
+}
+
+// Each way to move the page by hand, and the zooms that it can start from.
+const moves = {
+  "a drag up": [(tab) => drag(tab, 0, -60), [1.05, 1.5]],
+  "a drag down": [(tab) => drag(tab, 0, 60), [1.2, 1.7, 3]],
+  "a drag sideways": [(tab) => drag(tab, -60, 0), [1.5, 2]],
+  "a pinch in": [(tab) => pinch(tab, 100, 200), [1]],
+  "a pinch right out": [(tab) => pinch(tab, 300, 40), [1.5, 2]],
+  "a pinch in and out": [(tab) => pinch(tab, 100, 200).then(() => pinch(tab, 300, 40)), [1]],
+};
+
+// Stop stays on the screen for a lap, and after the move the page stays put for another.
+async function tryMove(tab, lap, move, report) {
   await pressPlay(tab);
-  assert.deepEqual(await atEachFrame(tab, 48, isOnScreen, stop), ["true"], "Stop is lost");
-  const before = await tab.run(view);
-  await touch(tab, [[100, 250]], [[100, 330]]);
+  const wasOnScreen = await atEachFrame(tab, lap, isOnScreen, stop);
+  assert.deepEqual(wasOnScreen, ["true"], `Stop is lost ${report}`);
+  await move(tab);
   const left = await tab.run(view);
-  assert.notDeepEqual(left, before);
-  assert.deepEqual(await atEachFrame(tab, 48, view), [String(left)], "the drag is undone");
-  await tab.close();
+  assert.deepEqual(await atEachFrame(tab, lap, view), [String(left)], `the page jumps ${report}`);
+}
+
+await withSite(async (open) => {
+  const long = await openPhone(open, "Bb2,C3,D3,".repeat(16), 800, 2);
+  await tryMove(long, 48, (tab) => drag(tab, 0, 80), "in a long loop");
+  await long.close();
+
+  // These notes make tall rows, so that a short lap is too much for the screen.
+  for (const [name, [move, scales]] of Object.entries(moves)) {
+    const scale = scales[drawBelow(scales.length)];
+    const tab = await openPhone(open, "E1,D5,".repeat(4), 360, scale);
+    await tryMove(tab, 8, move, `with ${name}, from a zoom of ${scale}`);
+
+    // With no zoom, the next Play is followed again.
+    if (await tab.run(() => visualViewport.scale === 1)) {
+      for (const _ of ["Stop", "Play"]) await pressPlay(tab);
+      await tab.until(() => document.querySelector("#entry-5[aria-current=true]") !== null);
+      await tab.until(isOnScreen, "#entry-5");
+    }
+
+    await tab.close();
+  }
 });
