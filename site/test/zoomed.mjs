@@ -39,8 +39,8 @@ async function touch(tab, from, to) {
 
   const before = await tab.run(view);
   await send("touchStart", from);
-  for (let step = 1; step <= 18; step++) {
-    const part = Math.min(step / 10, 1);
+  for (let step = 1; step <= 10; step++) {
+    const part = Math.min(step / 5, 1);
     await send("touchMove", from.map((at, i) => at.map((it, j) => it + (to[i][j] - it) * part)));
     await tab.run(() => new Promise(requestAnimationFrame));
   }
@@ -50,9 +50,9 @@ async function touch(tab, from, to) {
 }
 
 // Gives a phone at top speed, with Play in the middle of the screen at this zoom.
-async function openPhone(open, phrase, height, scale) {
+async function openPhone(open, phrase, { width = 390, height, scale }) {
   const tab = await open(`/#loop&phrase=${phrase}`);
-  const size = { width: 390, height, deviceScaleFactor: 1, mobile: true };
+  const size = { width, height, deviceScaleFactor: 1, mobile: true };
   await tab.send("Emulation.setDeviceMetricsOverride", size);
   await tab.send("Emulation.setTouchEmulationEnabled", { enabled: true });
   await tab.send("Emulation.setPageScaleFactor", { pageScaleFactor: scale });
@@ -90,6 +90,9 @@ const moves = {
   "a pinch in and out": [(tab) => pinch(tab, 100, 200).then(() => pinch(tab, 300, 40)), [1]],
 };
 
+// A short lap that's too much for a short screen.
+const tallRows = "E1,D5,".repeat(4);
+
 // Stop stays on the screen for a lap, and after the move the page stays put for another.
 async function tryMove(tab, lap, move, report) {
   await pressPlay(tab);
@@ -100,15 +103,20 @@ async function tryMove(tab, lap, move, report) {
   assert.deepEqual(await atEachFrame(tab, lap, view), [String(left)], `the page jumps ${report}`);
 }
 
-await withSite(async (open) => {
-  const long = await openPhone(open, "Bb2,C3,D3,".repeat(16), 800, 2);
+async function tryLongLoop(open) {
+  const long = await openPhone(open, "Bb2,C3,D3,".repeat(16), { height: 800, scale: 2 });
   await tryMove(long, 48, (tab) => drag(tab, 0, 80), "in a long loop");
-  await long.close();
+}
 
-  // These notes make tall rows, so that a short lap is too much for the screen.
+async function tryEachMove(open) {
+  // A phone's own page zoom makes the window narrower than the page can be.
+  const narrow = await openPhone(open, tallRows, { width: 195, height: 360, scale: 1 });
+  await tryMove(narrow, 8, (tab) => drag(tab, -60, 0), "with the browser's own zoom");
+  await narrow.close();
+
   for (const [name, [move, scales]] of Object.entries(moves)) {
     const scale = scales[drawBelow(scales.length)];
-    const tab = await openPhone(open, "E1,D5,".repeat(4), 360, scale);
+    const tab = await openPhone(open, tallRows, { height: 360, scale });
     await tryMove(tab, 8, move, `with ${name}, from a zoom of ${scale}`);
 
     // With no zoom, the next Play is followed again.
@@ -120,4 +128,7 @@ await withSite(async (open) => {
 
     await tab.close();
   }
-});
+}
+
+// Both mostly wait for the real clock.
+await Promise.all([withSite(tryLongLoop), withSite(tryEachMove)]);
