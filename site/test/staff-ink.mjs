@@ -2,6 +2,7 @@
 // Measures the staff's pixels as it's printed, and in high-contrast themes.
 import assert from "node:assert/strict";
 import { withSite } from "./helpers/chromium.mjs";
+import { drawBelow } from "./helpers/draw.mjs";
 
 const forced = (scheme) => ({
   features: [
@@ -75,10 +76,18 @@ async function picture(tab, selector) {
   return (await tab.send("Page.captureScreenshot", { clip, optimizeForSpeed: true })).data;
 }
 
-async function expectReadable(open, phrase, selectors, heads) {
+// Runs in the tab. Gives a selector for each kind of shape on the staff, so a new one is tried too.
+function kindsOfShape() {
+  const shapes = [...document.querySelectorAll(".staff :not(g)")];
+  const kinds = new Set(shapes.map((it) => [it.tagName, ...it.classList].join(".")));
+  return [...kinds].map((it) => (it === "text" ? "text:not(:empty)" : it));
+}
+
+async function expectReadable(open, phrase, heads, named = []) {
   const tab = await open(`/#phrase=${encodeURIComponent(phrase)}`);
   const size = { width: 600, height: 2000, deviceScaleFactor: 2, mobile: false };
   await tab.send("Emulation.setDeviceMetricsOverride", size);
+  const selectors = [...named, ...(await tab.run(kindsOfShape))];
   for (const [surface, [media, rules]] of Object.entries(surfaces)) {
     await tab.send("Emulation.setEmulatedMedia", media);
     await tab.run(setStyle, "surface", rules);
@@ -105,7 +114,14 @@ await withSite(async (open) => {
   await expectReadable(
     open,
     "Bb2 C#3 - F3~Bb3 - - . D4 - - - C3",
-    [".clef", ".stem", ".ledger", "text:not(:empty)", "circle", ".smear-line", "ellipse"],
     ["solid", "hollow", "solid", "hollow", "hollow", "solid"],
+    [".clef", ".stem", ".ledger", ".symbol circle", ".smear-line"],
   );
+
+  // A smear on each harmonic, since each has its own color, with notes of drawn lengths.
+  const low = "E1~ Bb1 A2~ Bb2 C#3~ C3 F#3~ G3 Bb3@5~ B3";
+  const notes = `${low} C4@6~ F4 F#4@3~ G4 Ab4@3~ A4 Bb4@3~ B4 Db5~ D5`.split(" ");
+  const beats = notes.map(() => 1 + drawBelow(5));
+  const words = notes.map((it, i) => it + "-".repeat(beats[i] - 1));
+  await expectReadable(open, words.join(" "), beats.map((it) => (it === 1 ? "solid" : "hollow")));
 });
