@@ -66,3 +66,10 @@ svg { width: 18px; fill: none; stroke: currentColor; stroke-linecap: round; }
 
 .legend li { display: flex; align-items: center; gap: 0.35rem; }
 .hint { margin: 0; color: var(--quiet); font-size: 0.75rem; }
+
+/* There's no telling whether backgrounds will be printed, so the score is on white either way. */
+@media print {
+  .score { --quiet: #44475a; color-scheme: light; background: Canvas; }
+  .score li { break-inside: avoid; }
+  .score .smear { color: oklch(0.55 0.14 var(--hue)); }
+}

@@ -6,3 +6,9 @@
 .stem, ellipse { stroke: var(--ink); stroke-width: 1.3; }
 .hollow { fill: var(--panel); }
 text { font-size: 15px; text-anchor: middle; }
+
+/* Paper and a high-contrast theme take away the dark panel, but leave an SVG's colors alone. */
+@media print, (forced-colors: active) {
+  .staff { --ink: CanvasText; --quiet: CanvasText; --panel: Canvas; }
+  .rule, .smear-line { stroke: CanvasText; }
+}
