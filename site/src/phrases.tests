@@ -19,6 +19,35 @@ test "a typed phrase gets the positions that save travel" {
   expect tab.name_of(in_entry(4, ".note")) == "B♭3 in position 5, on harmonic 5"
 }
 
+test "narrow, thin and ideographic spaces part notes, and a pin leaves them as they are" {
+  tab = open_tab("/")
+  tab.type("Phrase", "Bb2\u{202f}D3\u{2009}F3\u{3000}Bb3")
+  expect text(tab, ".mistakes p") == ""
+  expect text(tab, ".score .note b") == "1 | 4 | 1 | 1" and text(tab, ".best") == "56 cm"
+
+  tab.click(in_entry(3, ".note"))
+  tab.click(css(".choices button", text: "6"))
+  expect tab.value("Phrase") == "Bb2\u{202f}D3\u{2009}F3@6\u{3000}Bb3"
+  expect text(tab, ".score .note b") == "1 | 4 | 6 | 5" and text(tab, ".best") == "62 cm"
+}
+
+test "a ♮ means the plain note, and is only on the staff where it cancels a sign" {
+  tab = open_tab("/")
+  tab.type("Phrase", "F#3 f♮@6 ~ G3")
+  expect text(tab, ".score .note small") == "F♯3 | F3 | G3"
+  expect text(tab, ".score .note b") == "5 | 6 | 4" and text(tab, ".best") == "32 cm"
+  expect tab.count(css(".score .pinned, .score .granted")) == 2
+  expect text(tab, ".mistakes p, .refusals p") == ""
+  expect tab.texts(css(".symbol text")).join("") == "♯♮"
+
+  tab.type("Phrase", "F♮3 G3")
+  expect text(tab, ".score .note small") == "F3 | G3"
+  expect tab.texts(css(".symbol text")).join("") == ""
+
+  tab.type("Phrase", "F♮♯3 F3 ♮")
+  expect text(tab, ".mistakes b") == "F♮♯3 | ♮" and text(tab, ".score .note small") == "F3"
+}
+
 test "each kind of move has its own sign and its own words" {
   tab = open_tab("/")
   tab.type("Phrase", "A2 Bb2 F3 F3 Bb3 . A3")
