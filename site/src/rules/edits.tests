@@ -19,9 +19,25 @@ test "asking for a smear adds one ~, and dropping it removes every one" {
 
 fn any_text(edit rng: random.Rng) -> Text {
   words: List<Text> = [
-    "F3", "f", "B♭", "bb3@5", "b", "G@2", "C#4@0", "Eb", "E2", "F3@", "éF3", "C2@1",
+    "F3", "f", "B♭", "bb3@5", "b", "G@2", "C#4@0", "Eb", "E2", "F3@", "éF3", "C2@1", "f♮", "G♮3@4",
   ]
-  gaps: List<Text> = [" ", "~", "~~", " ~ ", "-", "—", "–~", "…", ".", ",", " | ", "\n", "\u{a0}"]
+  gaps: List<Text> = [
+    " ",
+    "~",
+    "~~",
+    " ~ ",
+    "-",
+    "—",
+    "–~",
+    "…",
+    ".",
+    ",",
+    " | ",
+    "\n",
+    "\u{a0}",
+    "\u{2009}",
+    "\u{3000}",
+  ]
   var text = ""
   for _ in 0..8 {
     for _ in 0..=rng.below(2) { text.add(gaps[rng.below(gaps.size)]) }

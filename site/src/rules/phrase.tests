@@ -14,7 +14,7 @@ test "every spelling of every note is read at its own pitch, or refused for the 
   for number in 12..=131 {
     letter = Char(keyboard[number % 12])
     if letter == '.' { continue }
-    for (sign, shift) in [("", 0), ("b", -1), ("♭", -1), ("#", 1), ("♯", 1)] {
+    for (sign, shift) in [("", 0), ("♮", 0), ("b", -1), ("♭", -1), ("#", 1), ("♯", 1)] {
       word = "{letter}{sign}{number / 12 - 1}"
       match number + shift {
         0..=27 => expect faults(word) == [:too_low]
@@ -47,6 +47,23 @@ test "a flat sign that has strayed from its letter isn't the note B" {
   for word in ["♭", "♭3", "♭♭3", "♭#3"] { expect faults(word) == [:not_a_note] }
 }
 
+test "a note takes at most one sign, straight after its letter" {
+  signs: List<Text> = ["♮", "♯", "#", "♭", "b"]
+  for first in signs {
+    for second in signs {
+      for octave in ["", "3"] { expect faults("F{first}{second}{octave}") == [:not_a_note] }
+    }
+  }
+
+  for word in ["♮", "♮3", "♮F3", "F3♮", "F@1♮"] { expect faults(word) == [:not_a_note] }
+}
+
+test "every sign that the staff draws can be typed" {
+  for accidental in Accidental.all {
+    expect spell("F{accidental.on_staff}3", 53)?.accidental == accidental
+  }
+}
+
 test "a dash holds and a dot rests" {
   expect rhythm("- . F3 - - G3 . - A3-.") == [(3, 0), (1, 2), (2, 1)]
   expect rhythm("F3— G3…") == [(3, 0), (1, 3)]
@@ -57,11 +74,16 @@ test "a no-break space separates words, and a phone's dash is a hold" {
   expect rhythm("F3 – G3") == [(2, 0), (1, 0)]
 }
 
+// All that have Unicode's White_Space property.
+const spaces = "\t\n\u{b}\u{c}\r \u{85}\u{a0}\u{1680}\u{2028}\u{2029}\u{202f}\u{205f}\u{3000}"
+  + "\u{2000}\u{2001}\u{2002}\u{2003}\u{2004}\u{2005}\u{2006}\u{2007}\u{2008}\u{2009}\u{200a}"
+
 // What a character that ends a word adds to the phrase, or none if it's part of a word. This is
 // kept apart from `respellings`, so that a slip there can't change it too.
 fn meaning(character: Char) -> List<Text>? {
+  if spaces.contains("{character}") { return some([]) }
   match character {
-    ' ' | '\t' | '\n' | '\r' | '\u{c}' | '\u{a0}' | '|' | ',' => some([])
+    '|' | ',' => some([])
     '-' | '–' => some(["-"])
     '—' => some(["-", "-"])
     '.' => some(["."])
@@ -100,6 +122,7 @@ const pieces_of_phrases: List<Text> = [
   " ",
   "\n",
   "\u{a0}",
+  "\u{3000}",
   "|",
   ",",
   "-",
@@ -225,4 +248,21 @@ test "no request changes a phrase's pitches, beats or mistakes" (picks: List<(u8
 
   expect names(asking) == names(plain) and rhythm(asking) == rhythm(plain)
   expect read(asking).mistakes.is_empty() == read(plain).mistakes.is_empty()
+}
+
+test "no kind of space, and no ♮ on a plain note, changes what's read" (
+  picks: List<(u8, u8, Bool)>,
+) {
+  pieces: List<Text> = ["F♮3", "F#3", "b♮", "Bb", "f♮@6", "D♮5@2", "E♮", "C♮2", "la", "-", ".", "~"]
+  var kinds = List<Char>(), plain = "", varied = ""
+  for space in spaces.chars { kinds.push(space) }
+  for (pick, kind, has_sign) in picks {
+    word = pieces[pick % pieces.size]
+    plain.add(" {word.replace("♮", "")}")
+    varied.add("{kinds[kind % kinds.size]}{word.replace("♮", if has_sign { "♮" } else { "" })}")
+  }
+
+  // The plan and the staff are made from these notes alone.
+  expect read(varied).notes == read(plain).notes
+  expect read(varied).mistakes.is_empty() == read(plain).mistakes.is_empty()
 }
