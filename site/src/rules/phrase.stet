@@ -1,5 +1,6 @@
 // Reads a typed phrase, such as "Bb2 F3@6 - | ~G . Bb". Each note, mistake, hold or rest is one
 // beat.
+import unicode
 import ./beats { beats_of, is_timed, with_word }
 import ./notes { Note }
 import ./spots
@@ -146,7 +147,6 @@ pub fn read(text: Str) -> Phrase {
 const respellings: List<(Text, Text)> = [
   ("|", " "),
   (",", " "),
-  ("\u{a0}", " "),
   ("–", "-"),
   ("—", "--"),
   ("…", "..."),
@@ -159,7 +159,10 @@ fn words(text: Str) -> List<Text> {
   var spaced: Text = text
   for (from, to) in respellings { spaced = spaced.replace(from, to) }
   var found = List<Text>()
-  for word in spaced.words() { found.push(word) }
+  for word in unicode.split_where(spaced, character => character.is_space()) {
+    if not word.is_empty() { found.push(word) }
+  }
+
   found
 }
 
@@ -270,5 +273,5 @@ pub fn spell(word: Str, near: Note) -> Spelling? {
 fn cut_accidental(text: Str) -> (Accidental, Str) {
   if text.strip_prefix("B") is some(rest) { return (:flat, rest) }
   if text.strip_prefix("#") is some(rest) { return (:sharp, rest) }
-  (:natural, text)
+  (:natural, text.strip_prefix("♮") else text)
 }
