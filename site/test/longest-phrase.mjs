@@ -74,7 +74,8 @@ await withSite(async (open) => {
   // A thousand notes with a ♮ each, and every kind of space, come through a link as they were.
   const characters = Array.from({ length: 0x3001 }, (_, code) => String.fromCharCode(code));
   const spaces = characters.filter((it) => /\p{White_Space}/u.test(it) && it !== "\r");
-  const spaced = Array.from({ length: 1000 }, (_, i) => `F♮3${spaces[i % spaces.length]}`).join("");
+  const words = Array.from({ length: 1000 }, (_, i) => `F♮3${spaces[i % spaces.length]}`);
+  const spaced = words.join("");
   const pasted = await open(`/#phrase=${encodeURIComponent(spaced)}`);
   assert.deepEqual(await pasted.texts(".score .note small"), Array(1000).fill("F3"));
   assert(await pasted.run(isInField, spaced));
