@@ -4,6 +4,7 @@ import ./helpers {
   Means, QuietSpeaker, is_blowing, note, phone_with, point_at_dot, positions, press, text,
 }
 import ./sound/speaker { Speaker }
+import ./state/sheet { Example }
 
 with test_tabs, Speaker = QuietSpeaker {}
 
@@ -58,6 +59,13 @@ test "the positions take the least travel for the whole lap" {
   expect positions(tab) == "1 6 2" and figures(tab) == "99 cm | 99 cm | 1"
   tab.click("Loop")
   expect positions(tab) == "1 6 7" and figures(tab) == "61 cm | 90 cm | 0"
+}
+
+test "a pin that costs nothing once through can cost something in a lap" {
+  tab = looping("Bb2 C3 E3@7")
+  expect positions(tab) == "1 6 7" and figures(tab) == "122 cm | 99 cm | 0 | 23 cm"
+  tab.click("Loop")
+  expect positions(tab) == "1 6 7" and figures(tab) == "61 cm | 90 cm | 0 | 0 cm"
 }
 
 test "a lap has its closing rest but not its opening one, and stays on the beat" {
@@ -201,6 +209,18 @@ test "an older link opens with Loop off, and no phrase is taken for the switch" 
     expect tab.value("Phrase") == phrase and not tab.is_checked("Loop")
     tab.click("Loop")
     expect tab.value("Phrase") == phrase and tab.is_checked("Loop")
+  }
+}
+
+test "a phrase in the fragment wins over one in the query, and only it can be looped" {
+  for (link, phrase, is_looped) in [
+    ("/?phrase=F3#phrase=G3", "G3", false),
+    ("/?phrase=F3#loop&phrase=G3", "G3", true),
+    ("/?phrase=F3#loop", "F3", false),
+    ("/#loop", Example.blues.text, false),
+  ] {
+    tab = open_tab(link)
+    expect tab.value("Phrase") == phrase and tab.is_checked("Loop") == is_looped
   }
 }
 

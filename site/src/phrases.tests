@@ -1,6 +1,6 @@
 import random
 import test_tabs { BrowserTab, css, open_tab, wait }
-import ./helpers { QuietSpeaker, dot, is_blowing, middle, point_at_dot, text }
+import ./helpers { QuietSpeaker, dot, is_blowing, middle, point_at_dot, positions, text }
 import ./sound/speaker { Speaker }
 import ./state/sheet { Example }
 
@@ -122,6 +122,27 @@ test "a natural is drawn only where it's needed, and is no part of the note's na
   }
 
   expect text(tab, ".score .note small") == "F♯3 | F3 | F3 | F♯3 | F2 | B♭3 | C4 | B3 | G♭3 | F3"
+}
+
+test "a sharp or a flat that lands on a plain note keeps its own name and sign" {
+  tab = open_tab("/")
+  tab.type("Phrase", "B#3 Cb4 E#3 Fb3")
+  expect text(tab, ".score .note small") == "B♯3 | C♭4 | E♯3 | F♭3"
+  expect text(tab, ".symbol text") == "♯ | ♭ | ♯ | ♭"
+  expect positions(tab) == "6 7 6 7" and text(tab, ".summary dd") == "35 cm | 45 cm | 2"
+  tab.click("Loop")
+  expect positions(tab) == "6 7 6 7" and text(tab, ".summary dd") == "47 cm | 53 cm | 2"
+}
+
+test "the staff shows a note's beats up to four, and a rest of any length as one word" {
+  tab = open_tab("/")
+  tab.type("Phrase", "C3 - D3 - - E3 - - - F3 - - - - . . G3")
+  parts: List<Text> = [".hollow", ".stem", ".symbol circle", ".rest"]
+  for i, expected in [[1, 1, 0, 0], [1, 1, 1, 0], [1, 0, 0, 0], [1, 0, 0, 1], [0, 1, 0, 0]] {
+    expect parts.map(part => tab.count(css("#entry-{i} {part}"))) == expected
+  }
+
+  expect text(tab, ".score .note small, .score .rest") == "C3 | D3 | E3 | F3 | rest | G3"
 }
 
 test "the staff puts each note on its own line" {

@@ -79,6 +79,23 @@ test "a note in the score can be heard by itself, even during a performance" {
   expect not is_blowing(tab)
 }
 
+test "a note that's pressed is blown for a beat and a half, at the speed that's set" {
+  set_time_limit(120s)
+  (speed, due) = each((100, 600ms), (25, 2400ms))
+  frame = 20ms
+  tab = open_tab("/#phrase=F3")
+  tab.set_frame_rate(50)
+  tab.type("Speed", "{speed}")
+  tab.click(css("#entry-0 .note"))
+  var blown = 0ms
+  for _ in 0..150 {
+    wait(frame)
+    if is_blowing(tab) { blown += frame }
+  }
+
+  expect due - 2 * frame <= blown <= due + 2 * frame
+}
+
 test "pressing a mark tries that move, which cracks only if the mark says so" {
   set_time_limit(120s)
   tab = playing("G2 Bb2 B2")

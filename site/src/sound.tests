@@ -1,7 +1,8 @@
 import test_tabs { css, open_tab, wait }
-import ./helpers { QuietSpeaker, point_at_dot }
+import ./helpers { QuietSpeaker, note, point_at_dot }
 import ./sound/speaker { Speaker }
 import ./sound/synth { Tone }
+import ./state/sheet { Example }
 
 fn sounding() -> Tone? { Speaker.play.calls.last()?.args.tone }
 
@@ -40,6 +41,17 @@ test "letting go of a key that a performance took over from doesn't break its no
   tab.key_up("space")
   wait(100ms)
   expect Speaker.play.calls.size == sent and sounding()?.harmonic == 3
+}
+
+test "a new phrase leaves the player's own breath alone" with test_tabs, Speaker = QuietSpeaker {} {
+  tab = open_tab("/#phrase=F3")
+  tab.key_down("space")
+  tab.click("Taps")
+  wait(1s)
+  expect tab.value("Phrase") == Example.taps.text and note(tab) == "B♭3"
+  expect sounding() == Tone { pitch: 4 * 58_273, harmonic: 4, breath: 70 }
+  tab.key_up("space")
+  expect sounding() == Tone {}
 }
 
 test "a hidden tab falls silent" with test_tabs, Speaker = QuietSpeaker {} {

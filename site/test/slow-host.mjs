@@ -47,6 +47,10 @@ function wakeLate(milliseconds) {
 
 const saysLoading = () => /sound is loading/.test(document.body.innerText);
 
+// The notices that are on the chart, and those that are beside Stop.
+const notices = async (tab) => [await tab.texts(".surface .notice"), await tab.texts(".waiting p")];
+const loading = "The sound is loading…";
+
 await withSite(async (open, host) => {
   async function openLate(fragment, milliseconds) {
     host.answer = () => {};
@@ -70,6 +74,24 @@ await withSite(async (open, host) => {
   const pressed = await openLate(phrase, 3000);
   assert.deepEqual(await play(pressed, "#entry-2 .note"), ["F3"]);
   await pressed.close();
+
+  // A breath doesn't wait. The chart says why it's silent, and it's heard once the host answers.
+  const blown = await openLate(phrase, 3000);
+  await blown.space("keyDown");
+  await sleep(1500);
+  assert.deepEqual(await notices(blown), [[loading], []]);
+  await blown.until(() => ear.context.currentTime > ear.connectedAt + 0.5);
+  await notesPlayed(blown);
+  await blown.until(() => ear.context.currentTime > ear.connectedAt + 1);
+  assert.deepEqual(await notesPlayed(blown), ["B♭3"]);
+  assert.deepEqual(await notices(blown), [[], []]);
+  await blown.close();
+
+  const waiting = await openLate(phrase, 3000);
+  await waiting.click(playOrStop);
+  await sleep(400);
+  assert.deepEqual(await notices(waiting), [[], [loading]]);
+  await waiting.close();
 
   // However it's started, and whenever the host answers, it's heard from its first note.
   for (const { fragment, target, begins } of starts) {
