@@ -1,6 +1,7 @@
-import test_tabs { BrowserTab, css, open_blank_tab, open_tab, wait }
+import test_tabs { css, open_tab, wait }
 import ./helpers {
-  QuietSpeaker, dot, is_blowing, is_in_window, is_near, middle, note, point_at_dot, text,
+  Device, QuietSpeaker, dot, is_blowing, is_in_window, is_near, middle, note, open_page,
+  point_at_dot, text,
 }
 import ./sound/speaker { Speaker }
 
@@ -213,16 +214,10 @@ test "the page fits a phone, and the readout covers none of the top rung" {
   expect not tab.bounding_boxes(css("[data-spot^='10/']")).any(box => box.overlaps(readout))
 }
 
-fn open_phone(width: Int, height: Int) -> BrowserTab {
-  tab = open_blank_tab()
-  tab.add_touch_screen()
-  tab.resize(width, height)
-  tab.visit("/")
-  tab
-}
+const phone_on_its_side = Device { width: 844, height: 390, has_touch: true }
 
 test "a phone on its side shows every note, the positions and the readout, all apart" {
-  tab = if each(false, true) { open_phone(844, 390) } else { open_tab("/") }
+  tab = if each(false, true) { open_page(device: phone_on_its_side) } else { open_tab("/") }
 
   // The browser's own bars can take some of the height.
   for (width, height) in [(844, 390), (844, 340), (667, 375), (568, 320), (932, 430), (1280, 500)] {
@@ -242,7 +237,7 @@ test "a phone on its side shows every note, the positions and the readout, all a
 }
 
 test "a phone on its side plays the notes in the chart's corners" {
-  tab = open_phone(844, 390)
+  tab = open_page(device: phone_on_its_side)
   for (harmonic, position, name) in [(1, 1, "B♭1"), (1, 7, "E1"), (10, 1, "D5")] {
     (x, y) = dot(tab, harmonic, position)
     tab.finger_down(css("#chart"), x, y)

@@ -1,20 +1,14 @@
 // Pins and smears that are typed in the field.
-import test_tabs { BrowserTab, becomes_true, css, open_tab, wait }
-import ./helpers { QuietSpeaker, is_blowing, note, positions, text }
+import test_tabs { BrowserTab, becomes_true, css, open_tab }
+import ./helpers { QuietSpeaker, heard, open_page, positions, text }
 import ./sound/speaker { Speaker }
 
 with test_tabs, Speaker = QuietSpeaker {}
 
-fn typing(phrase: Str) -> BrowserTab {
-  tab = open_tab("/?phrase=")
-  tab.type("Phrase", phrase)
-  tab
-}
-
 fn refusals(tab: BrowserTab) -> List<Text> { tab.texts(css(".refusals p")) }
 
 test "a smear is planned whatever it costs, and with no request there's no cost" {
-  tab = typing(each("F3 ~ Bb3", "F3~~Bb3"))
+  tab = open_page(each("F3 ~ Bb3", "F3~~Bb3"))
   expect positions(tab) == "6 1" and tab.is_visible(css("#entry-0 .smear"))
   expect text(tab, ".summary dt, .summary dd")
     == "least arm travel | 49 cm | beginner's way | 0 cm | true smears | 1 | requests cost | 49 cm"
@@ -25,13 +19,13 @@ test "a smear is planned whatever it costs, and with no request there's no cost"
 }
 
 test "a pin is planned around, and its cost is rounded after subtracting" {
-  tab = typing("F4@1 G4")
+  tab = open_page("F4@1 G4")
   expect positions(tab) == "1 2" and text(tab, ".summary dd") == "6 cm | 6 cm | 0 | 5 cm"
   expect tab.is_visible(css("#entry-0 .elsewhere"))
 }
 
 test "a pin that a note doesn't have is refused, and its positions are listed" {
-  tab = typing("")
+  tab = open_page("")
   for pin in [2, 9] {
     tab.type("Phrase", "F3@{pin} G3")
     expect positions(tab) == "6 4" and tab.count(css(".summary dd")) == 3
@@ -47,13 +41,13 @@ test "a pin that a note doesn't have is refused, and its positions are listed" {
 }
 
 test "a word with any other @ is a mistake and a beat of rest" {
-  tab = typing("F3 G3@ A3")
+  tab = open_page("F3 G3@ A3")
   expect positions(tab) == "6 6" and tab.is_visible(css("#entry-0 .rest"))
   expect text(tab, ".mistakes b") == "G3@" and refusals(tab) == []
 }
 
 test "a run of smears moves to a rung that has all of its notes" {
-  tab = typing("C4~D4")
+  tab = open_page("C4~D4")
   expect positions(tab) == "3 1"
   tab.type("Phrase", "C4~D4~E4")
   expect positions(tab) == "6 4 2" and tab.count(css(".smear-line")) == 2
@@ -62,7 +56,7 @@ test "a run of smears moves to a rung that has all of its notes" {
 
 test "a smear gives way to an earlier smear, or to a pin" {
   why = "is refused, since no positions allow it while keeping the pins and the earlier smears."
-  tab = typing("G3~Bb3~D4")
+  tab = open_page("G3~Bb3~D4")
   expect positions(tab) == "4 1 1" and text(tab, ".summary .best") == "28 cm"
   expect refusals(tab) == ["The smear from B♭3 to D4 {why}"]
   expect tab.count(css("#entry-0 .smear-line")) == 1
@@ -74,7 +68,7 @@ test "a smear gives way to an earlier smear, or to a pin" {
 }
 
 test "each refusal is explained with its notes, and changes no figure" {
-  tab = typing("Bb2 F3 F3 . G3 C2 A3")
+  tab = open_page("Bb2 F3 F3 . G3 C2 A3")
   plain = text(tab, ".summary dd, .mistakes p")
   tab.type("Phrase", "~ Bb2 ~ F3 ~ F3 ~ . G3 ~ C2 A3 ~")
   expect positions(tab) == "1 1 1 4 2" and text(tab, ".summary dd, .mistakes p") == plain
@@ -89,7 +83,7 @@ test "each refusal is explained with its notes, and changes no figure" {
 }
 
 test "a long list of refusals ends with a count, and a ~ alone is explained" {
-  tab = typing("F3~".repeat(7))
+  tab = open_page("F3~".repeat(7))
   expect refusals(tab)[6..] == ["1 other request is refused too."]
   tab.type("Phrase", "F3@2~".repeat(10))
   expect refusals(tab)[6..] == ["14 other requests are refused too."]
@@ -98,7 +92,7 @@ test "a long list of refusals ends with a count, and a ~ alone is explained" {
 }
 
 test "a pin and a smear each have a sign and words for whether they're granted" {
-  tab = typing("G3@4~Bb3@2~D4 C4")
+  tab = open_page("G3@4~Bb3@2~D4 C4")
   for (target, sign, words) in [
     ("#entry-0 .note", ".pinned", "G3 in position 4, on harmonic 4. It's pinned there."),
     ("#entry-0 .join", ".granted", "G3 to B♭3 smears along harmonic 4. The smear is granted."),
@@ -117,7 +111,7 @@ test "a pin and a smear each have a sign and words for whether they're granted" 
 }
 
 test "a refused smear is in the score even where there's no mark" {
-  tab = typing("~ Bb2 ~ F3 ~ F3 ~ . G3 ~ C2 A3 ~")
+  tab = open_page("~ Bb2 ~ F3 ~ F3 ~ . G3 ~ C2 A3 ~")
   expect tab.count(css(".score .refused")) == 6 and tab.count(css(".score .request")) == 6
   for (entry, refusal) in [(0, 0), (2, 3), (3, 4), (4, 5)] {
     expect tab.name_of(css("#entry-{entry} .stray")) == refusals(tab)[refusal]
@@ -125,7 +119,7 @@ test "a refused smear is in the score even where there's no mark" {
 }
 
 test "a repeated note that requests put in another position says that the move cracks" {
-  tab = typing("C3~F3 F3~Bb3")
+  tab = open_page("C3~F3 F3~Bb3")
   expect positions(tab) == "6 1 6 1" and tab.is_visible(css("#entry-1 .repeat"))
   tab.click("F3 to F3 is the same note again, but cracks on the way to position 6")
   expect becomes_true(2s, () => tab.count(css(".crack-label")) == 1)
@@ -133,25 +127,18 @@ test "a repeated note that requests put in another position says that the move c
 
 test "Play and the staff smear only what's granted, and the marks show every true smear" {
   set_time_limit(120s)
-  tab = typing(each("F3 G3 - ~ A3", "F3 G3 ~ - A3"))
+  tab = open_page(each("F3 G3 - ~ A3", "F3 G3 ~ - A3"))
   expect positions(tab) == "6 4 2" and tab.count(css(".score .smear")) == 2
   expect text(tab, ".summary dd") == "41 cm | 47 cm | 2 | 0 cm"
   expect tab.count(css(".smear-line")) == 1 and tab.count(css("#entry-1 .smear-line")) == 1
 
-  var heard = List<Text>()
   tab.click("Play")
-  for _ in 0..90 {
-    wait(20ms)
-    sound = if is_blowing(tab) { note(tab) } else { "," }
-    if heard.last() != sound { heard.push(sound) }
-  }
-
-  expect heard.join(" ") == ", F3 , G3 A♭3 A3 ," and tab.is_visible("Play")
+  expect heard(tab, 1800ms, step: 20ms) == ", F3 , G3 A♭3 A3 ," and tab.is_visible("Play")
 }
 
 test "the staff has no slanted line for a smear that's refused" {
   for phrase in ["G3 ~ . A3", "G3~G3", "F#3~Gb3", "Bb2~F3", "F3@1~Bb3", "~G3 A3~"] {
-    expect typing(phrase).count(css(".smear-line")) == 0
+    expect open_page(phrase).count(css(".smear-line")) == 0
   }
 }
 

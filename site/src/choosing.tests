@@ -1,8 +1,8 @@
 // Pins and smears that are chosen in the score.
 import test_tabs { css, open_tab, wait }
 import ./helpers {
-  Means, QuietSpeaker, is_blowing, is_in_window, note, phone_with, point_at_dot, positions, press,
-  text,
+  Means, QuietSpeaker, is_blowing, is_in_window, note, open_page, phone, point_at_dot, positions,
+  press, text,
 }
 import ./sound/speaker { Speaker }
 
@@ -11,7 +11,7 @@ with test_tabs, Speaker = QuietSpeaker {}
 test "a pin and a smear can be chosen by touch, mouse or keyboard, and Back undoes each" {
   set_time_limit(120s)
   means = each(Means.touch, Means.mouse, Means.keyboard)
-  tab = phone_with("f3, Bb | D4 -")
+  tab = open_page("f3, Bb | D4 -", device: phone, frame_rate: 10)
   expect positions(tab) == "1 1 1"
 
   press(tab, css("#entry-0 .note"), means)
@@ -93,7 +93,7 @@ test "an open offer doesn't get in the way of another note, of Stop or of the ch
 
 test "an offer fits a phone wherever its note is, and a choice leaves the score where it was" {
   set_time_limit(120s)
-  tab = phone_with("F#4 ".repeat(100))
+  tab = open_page("F#4 ".repeat(100), device: phone, frame_rate: 10)
   for entry in [60, 64] {
     tab.tap(css("#entry-{entry} .note"))
     expect is_in_window(tab.bounding_box(css(".offer")), 390, 800)

@@ -1,5 +1,5 @@
 import test_tabs { BrowserTab, open_tab, wait }
-import ./helpers { QuietSpeaker, point_at_dot, text }
+import ./helpers { QuietSpeaker, open_page, point_at_dot, text }
 import ./sound/speaker { Speaker }
 
 with test_tabs, Speaker = QuietSpeaker {}
@@ -73,8 +73,7 @@ test "a smear with a breath in it doesn't count, and nor does a bugle call that 
 }
 
 test "what the page plays isn't a discovery" {
-  tab = open_tab("/")
-  tab.type("Phrase", "Bb1 - - E1 - -")
+  tab = open_page("Bb1 - - E1 - -")
   tab.click("Play")
   wait(3s)
   expect latest(tab) == "0 of 7 discovered"

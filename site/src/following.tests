@@ -1,25 +1,26 @@
-import test_tabs { BrowserTab, css, open_tab, wait }
-import ./helpers { QuietSpeaker, is_blowing, is_in_window }
+import test_tabs { BrowserTab, css, wait }
+import ./helpers { Device, QuietSpeaker, is_blowing, is_in_window, open_page, play_for }
 import ./sound/speaker { Speaker }
 
 with test_tabs, Speaker = QuietSpeaker {}
 
 const sounding = ".score li[aria-current=true]"
+const upright = Device { width: 390, height: 800 }
+const sideways = Device { width: 844, height: 390 }
+const laptop = Device { width: 1280, height: 800 }
 
-data Screen { tab: BrowserTab, width: Int, height: Int }
+data Screen { tab: BrowserTab, device: Device }
 
 // Gives a screen that's sounding the first of 48 notes.
-fn playing(width: Int, height: Int) -> Screen {
-  tab = open_tab("/#phrase={"C3,D3,E3,F3,G3,A3,".repeat(8)}")
-  tab.resize(width, height)
-  tab.set_frame_rate(10)
-  tab.click("Play")
-  wait(400ms)
-  Screen { tab, width, height }
+fn playing(device: Device, is_looped: Bool = false) -> Screen {
+  phrase = if is_looped { "Bb2 C3 D3 ".repeat(16) } else { "C3 D3 E3 F3 G3 A3 ".repeat(8) }
+  tab = open_page(phrase, is_looped: is_looped, device: device, frame_rate: 10)
+  play_for(tab, 400ms)
+  Screen { tab, device }
 }
 
 fn Screen.shows(self, selector: Str) -> Bool {
-  is_in_window(@tab.bounding_box(css(selector)), @width, @height)
+  is_in_window(@tab.bounding_box(css(selector)), @device.width, @device.height)
 }
 
 fn Screen.shows_note_and_stop(self) -> Bool {
@@ -32,8 +33,7 @@ fn Screen.top_of_score(self) -> F64 { @tab.bounding_box(css(".score")).y }
 
 test "each note is in the window while it sounds, and so is Stop" {
   set_time_limit(120s)
-  (width, height) = each((1280, 800), (390, 800), (844, 390))
-  screen = playing(width, height)
+  screen = playing(each(laptop, upright, sideways))
   for number in 1..=48 {
     expect screen.tab.attribute(css(".score li:nth-child({number})"), "aria-current") == "true"
     expect screen.shows_note_and_stop() and screen.tab.is_visible("Stop")
@@ -42,14 +42,13 @@ test "each note is in the window while it sounds, and so is Stop" {
 
   // Play is still at hand, and goes back to the first note.
   expect screen.shows(".transport button")
-  screen.tab.click("Play")
-  wait(400ms)
+  play_for(screen.tab, 400ms)
   expect screen.shows(".score li:first-child") and screen.shows_note_and_stop()
 }
 
 test "a player who scrolls up to the chart stays there, until they next press Play" {
   set_time_limit(120s)
-  screen = playing(390, 800)
+  screen = playing(upright)
   wait(8s)
   screen.tab.scroll_by(css(sounding), 0.0, -3000.0)
   for _ in 0..30 {
@@ -58,14 +57,13 @@ test "a player who scrolls up to the chart stays there, until they next press Pl
   }
 
   expect not is_blowing(screen.tab)
-  screen.tab.click("Play")
-  wait(16s)
+  play_for(screen.tab, 16s)
   expect screen.shows_note_and_stop()
 }
 
 test "a small scroll by the wheel, a finger or a key is left alone too" {
   set_time_limit(120s)
-  screen = playing(390, 800)
+  screen = playing(upright)
   wait(12s)
   followed = screen.top_of_score()
   match each(0..3) {
@@ -84,10 +82,10 @@ test "a small scroll by the wheel, a finger or a key is left alone too" {
 
 test "turning the phone doesn't count as scrolling by hand" {
   set_time_limit(120s)
-  upright = playing(390, 800)
+  tab = playing(upright).tab
   wait(8s)
-  upright.tab.resize(844, 390)
-  turned = Screen { ..upright, width: 844, height: 390 }
+  tab.resize(sideways.width, sideways.height)
+  turned = Screen { tab, device: sideways }
   for _ in 0..4 {
     wait(2s)
     expect turned.shows_note_and_stop()
@@ -95,7 +93,7 @@ test "turning the phone doesn't count as scrolling by hand" {
 }
 
 test "a note or a mark that's pressed doesn't scroll the page, even during a phrase" {
-  screen = playing(1280, 800)
+  screen = playing(laptop)
   before = screen.top_of_score()
   expect screen.shows("#entry-19") and not screen.shows("#entry-20")
   screen.tab.click(css("#entry-19 {each(".note", ".join")}"))
@@ -103,20 +101,9 @@ test "a note or a mark that's pressed doesn't scroll the page, even during a phr
   expect screen.top_of_score() == before
 }
 
-// Gives a phone that's sounding the first of 48 notes, with Loop on.
-fn looping() -> Screen {
-  tab = open_tab("/#phrase={"Bb2,C3,D3,".repeat(16)}")
-  tab.resize(390, 800)
-  tab.set_frame_rate(10)
-  tab.click("Loop")
-  tab.click("Play")
-  wait(400ms)
-  Screen { tab, width: 390, height: 800 }
-}
-
 test "Play, Loop and Speed fit a phone side by side" {
   set_time_limit(120s)
-  tab = looping().tab
+  tab = playing(upright, is_looped: true).tab
   for width in [390, 320] {
     tab.resize(width, 800)
     boxes = tab.bounding_boxes(css(".transport button, .transport input"))
@@ -129,7 +116,7 @@ test "Play, Loop and Speed fit a phone side by side" {
 
 test "each new lap is followed back to the first row, until the player scrolls by hand" {
   set_time_limit(4m)
-  screen = looping()
+  screen = playing(upright, is_looped: true)
   for _ in 0..2 {
     wait(47 * 400ms)
     expect screen.tab.attribute(css("#entry-47"), "aria-current") == "true"

@@ -1,4 +1,4 @@
-import test_tabs { BoundingBox, BrowserTab, css, open_blank_tab }
+import test_tabs { BoundingBox, BrowserTab, css, open_blank_tab, wait }
 import ./sound/speaker { Speaker }
 import ./sound/synth { Tone }
 
@@ -10,6 +10,32 @@ pub QuietSpeaker is Speaker {
   fn play(self, _tone: Tone) {}
 }
 
+// The window's size is in pixels.
+pub data Device { width: Int, height: Int, has_touch: Bool = false }
+
+pub const phone = Device { width: 390, height: 800, has_touch: true }
+
+// Opens the page, types the phrase if there is one, and then switches Loop on if that's asked for.
+// Every frame has to be run, so a test that waits for long asks for a low frame rate.
+pub fn open_page(
+  phrase: Str? = none,
+  is_looped: Bool = false,
+  device: Device? = none,
+  frame_rate: Int = 60,
+) -> BrowserTab {
+  tab = open_blank_tab()
+  if device is some(it) {
+    if it.has_touch { tab.add_touch_screen() }
+    tab.resize(it.width, it.height)
+  }
+
+  tab.visit("/")
+  tab.set_frame_rate(frame_rate)
+  if phrase is some(typed) { tab.type("Phrase", typed) }
+  if is_looped { tab.click("Loop") }
+  tab
+}
+
 pub fn text(tab: BrowserTab, selector: Str) -> Text { tab.texts(css(selector)).join(" | ") }
 
 pub fn positions(tab: BrowserTab) -> Text { tab.texts(css(".score .note b")).join(" ") }
@@ -17,6 +43,28 @@ pub fn positions(tab: BrowserTab) -> Text { tab.texts(css(".score .note b")).joi
 pub fn is_blowing(tab: BrowserTab) -> Bool { text(tab, ".readout .state b") != "Silent" }
 
 pub fn note(tab: BrowserTab) -> Text { text(tab, ".readout .name") }
+
+// The note that's sounding, or "," for a stop in the breath.
+pub fn sound(tab: BrowserTab) -> Text {
+  if is_blowing(tab) { note(tab) } else { "," }
+}
+
+// Listens for this long, a step at a time, and gives each sound in turn.
+pub fn heard(tab: BrowserTab, time: Duration, step: Duration = 50ms) -> Text {
+  var sounds = List<Text>()
+  for _ in 0..time.ms() / step.ms() {
+    wait(step)
+    now = sound(tab)
+    if sounds.last() != now { sounds.push(now) }
+  }
+
+  sounds.join(" ")
+}
+
+pub fn play_for(tab: BrowserTab, time: Duration) {
+  tab.click("Play")
+  wait(time)
+}
 
 pub fn is_in_window(box: BoundingBox, width: Int, height: Int) -> Bool {
   box.x >= 0.0
@@ -44,16 +92,6 @@ pub fn point_at_dot(tab: BrowserTab, harmonic: Int, position: Int, above: F64 = 
 }
 
 pub type Means = touch | mouse | keyboard
-
-pub fn phone_with(phrase: Str) -> BrowserTab {
-  tab = open_blank_tab()
-  tab.add_touch_screen()
-  tab.resize(390, 800)
-  tab.visit("/")
-  tab.set_frame_rate(10)
-  tab.type("Phrase", phrase)
-  tab
-}
 
 // The keyboard gets there by Tab alone.
 pub fn press(tab: BrowserTab, target: Str, means: Means, key: Str = "enter") {

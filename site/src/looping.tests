@@ -1,45 +1,22 @@
 // The Loop switch, and what it does to the score, to Play and to the address.
 import test_tabs { BrowserTab, css, open_tab, role, wait }
 import ./helpers {
-  Means, QuietSpeaker, is_blowing, note, phone_with, point_at_dot, positions, press, text,
+  Means, QuietSpeaker, heard, is_blowing, open_page, phone, point_at_dot, positions, press, sound,
+  text,
 }
 import ./sound/speaker { Speaker }
 import ./state/sheet { Example }
 
 with test_tabs, Speaker = QuietSpeaker {}
 
-fn looping(phrase: Str) -> BrowserTab {
-  tab = open_tab("/")
-  tab.set_frame_rate(20)
-  tab.type("Phrase", phrase)
-  tab.click("Loop")
-  tab
-}
+const beat = 400ms
 
 fn figures(tab: BrowserTab) -> Text { text(tab, ".summary dd") }
-
-fn sound(tab: BrowserTab) -> Text {
-  if is_blowing(tab) { note(tab) } else { "," }
-}
-
-// Each note that sounds in the next few beats, with "," for a stop in the breath.
-fn heard(tab: BrowserTab, beats: Int) -> Text {
-  var sounds = List<Text>()
-  for _ in 0..beats * 8 {
-    wait(50ms)
-    now = sound(tab)
-    if sounds.last() != now { sounds.push(now) }
-  }
-
-  sounds.join(" ")
-}
 
 test "with Loop on the distances are per lap, and switched off it's all as before" {
   set_time_limit(120s)
   once = "least arm travel | 71 cm | beginner's way | 71 cm | true smears | 1"
-  tab = open_tab("/")
-  tab.set_frame_rate(20)
-  tab.type("Phrase", "Bb2 C3 D3")
+  tab = open_page("Bb2 C3 D3", frame_rate: 20)
   expect not tab.is_checked("Loop") and text(tab, ".summary dt, .summary dd") == once
   expect positions(tab) == "1 6 4"
 
@@ -51,18 +28,18 @@ test "with Loop on the distances are per lap, and switched off it's all as befor
   tab.click("Loop")
   expect text(tab, ".summary dt, .summary dd") == once
   tab.click("Play")
-  expect heard(tab, 5) == ", B♭2 , C3 , D3 ," and tab.is_visible("Play")
+  expect heard(tab, 5 * beat) == ", B♭2 , C3 , D3 ," and tab.is_visible("Play")
 }
 
 test "the positions take the least travel for the whole lap" {
-  tab = looping("Bb2 C3 E3")
+  tab = open_page("Bb2 C3 E3", is_looped: true, frame_rate: 20)
   expect positions(tab) == "1 6 2" and figures(tab) == "99 cm | 99 cm | 1"
   tab.click("Loop")
   expect positions(tab) == "1 6 7" and figures(tab) == "61 cm | 90 cm | 0"
 }
 
 test "a pin that costs nothing once through can cost something in a lap" {
-  tab = looping("Bb2 C3 E3@7")
+  tab = open_page("Bb2 C3 E3@7", is_looped: true, frame_rate: 20)
   expect positions(tab) == "1 6 7" and figures(tab) == "122 cm | 99 cm | 0 | 23 cm"
   tab.click("Loop")
   expect positions(tab) == "1 6 7" and figures(tab) == "61 cm | 90 cm | 0 | 0 cm"
@@ -70,7 +47,7 @@ test "a pin that costs nothing once through can cost something in a lap" {
 
 test "a lap has its closing rest but not its opening one, and stays on the beat" {
   set_time_limit(120s)
-  tab = looping(". Bb2 D3 - .")
+  tab = open_page(". Bb2 D3 - .", is_looped: true, frame_rate: 20)
   expect figures(tab) == "56 cm | 56 cm | 0"
   tab.click("Play")
   for _ in 0..20 {
@@ -78,9 +55,9 @@ test "a lap has its closing rest but not its opening one, and stays on the beat"
   }
 
   // This looks at the first frame of each beat, and at the last before the eleventh lap.
-  for beat in 0..40 {
-    expect sound(tab) == ["B♭2", "D3", "D3", ","][beat % 4]
-    wait(if beat < 39 { 400ms } else { 350ms })
+  for count in 0..40 {
+    expect sound(tab) == ["B♭2", "D3", "D3", ","][count % 4]
+    wait(if count < 39 { beat } else { beat - 50ms })
   }
 
   expect sound(tab) == ","
@@ -89,14 +66,14 @@ test "a lap has its closing rest but not its opening one, and stays on the beat"
 
   wait(500ms)
   tab.click("Stop")
-  expect heard(tab, 1) == ","
+  expect heard(tab, beat) == ","
   tab.click("Play")
-  expect heard(tab, 1) == ", B♭2"
+  expect heard(tab, beat) == ", B♭2"
 }
 
 test "an example leaves Loop on, and every lap smears and then stops the breath" {
   set_time_limit(120s)
-  tab = looping("")
+  tab = open_page("", is_looped: true, frame_rate: 20)
   tab.click("Glissando")
   expect tab.is_checked("Loop") and positions(tab) == "6 1"
   expect figures(tab) == "99 cm | 0 cm | 1 | 98 cm"
@@ -104,7 +81,7 @@ test "an example leaves Loop on, and every lap smears and then stops the breath"
   tab.click("Play")
 
   // A frame is too long here to catch every note of the smear.
-  laps = heard(tab, 13).split_text(", ").list()
+  laps = heard(tab, 13 * beat).split_text(", ").list()
   expect laps.size == 4 and laps[1] == laps[2] and laps[3] == "F3"
   expect laps[1].starts_with("F3 ") and laps[1].contains("A3") and laps[1].ends_with("B♭3 ")
   expect tab.count(css(".crack-label")) == 0
@@ -112,7 +89,7 @@ test "an example leaves Loop on, and every lap smears and then stops the breath"
 
 test "a ~ at either end is still refused, and a mark or a note still plays once" {
   set_time_limit(120s)
-  tab = looping("~ Eb3 ~ C3 ~")
+  tab = open_page("~ Eb3 ~ C3 ~", is_looped: true, frame_rate: 20)
   expect positions(tab) == "3 6" and figures(tab) == "63 cm | 63 cm | 1 | 0 cm"
   expect tab.count(css(".join")) == 1 and tab.count(css(".smear-line")) == 1
   expect tab.texts(css(".refusals p")) == [
@@ -122,26 +99,26 @@ test "a ~ at either end is still refused, and a mark or a note still plays once"
 
   smear = "E♭3 D3 D♭3 C3"
   tab.click("Play")
-  expect heard(tab, 4) == ", {smear} , {smear}"
+  expect heard(tab, 4 * beat) == ", {smear} , {smear}"
   tab.click(css(".join"))
-  expect heard(tab, 7) == ", {smear} ," and tab.is_visible("Play")
+  expect heard(tab, 7 * beat) == ", {smear} ," and tab.is_visible("Play")
   tab.click(css("#entry-1 .note"))
-  expect heard(tab, 4).ends_with("C3 ,") and tab.is_visible("Play")
+  expect heard(tab, 4 * beat).ends_with("C3 ,") and tab.is_visible("Play")
 }
 
 test "one note is tongued on every beat, and an empty field can't be played" {
   set_time_limit(120s)
-  tab = looping("G3")
+  tab = open_page("G3", is_looped: true, frame_rate: 20)
   expect figures(tab) == "0 cm | 0 cm | 0"
   tab.click("Play")
-  expect heard(tab, 4) == ", G3 , G3 , G3 , G3"
+  expect heard(tab, 4 * beat) == ", G3 , G3 , G3 , G3"
   tab.type("Phrase", "")
   expect tab.is_disabled("Play") and tab.is_checked("Loop") and not is_blowing(tab)
 }
 
 test "a later lap stops in each way that a phrase does, and at the switch" {
   set_time_limit(120s)
-  tab = looping("G3")
+  tab = open_page("G3", is_looped: true, frame_rate: 20)
   for way in 0..8 {
     if not tab.is_checked("Loop") { tab.click("Loop") }
     tab.click("Play")
@@ -165,7 +142,7 @@ test "a later lap stops in each way that a phrase does, and at the switch" {
       }
     }
 
-    expect heard(tab, 1) == "," and tab.is_visible("Play")
+    expect heard(tab, beat) == "," and tab.is_visible("Play")
   }
 }
 
@@ -186,7 +163,7 @@ test "switching Loop on stops a phrase, a note, a mark or the player's own breat
 }
 
 test "the address keeps the switch, and switching it is one step for Back" {
-  tab = looping("Bb2 C3 D3")
+  tab = open_page("Bb2 C3 D3", is_looped: true, frame_rate: 20)
   tab.back()
   expect tab.value("Phrase") == "Bb2 C3 D3" and not tab.is_checked("Loop")
   expect figures(tab) == "71 cm | 71 cm | 1"
@@ -247,7 +224,7 @@ test "typing and a choice in the score leave Loop on, and Back undoes each in tu
 test "Loop is a switch that works by touch, mouse or keyboard" {
   set_time_limit(120s)
   means = each(Means.touch, Means.mouse, Means.keyboard)
-  tab = phone_with("Bb2 C3 D3")
+  tab = open_page("Bb2 C3 D3", device: phone, frame_rate: 10)
   for is_on in [true, false] {
     press(tab, role(:switch, "Loop"), means, key: "space")
     expect tab.is_checked(role(:switch, "Loop")) == is_on and not is_blowing(tab)
@@ -257,7 +234,7 @@ test "Loop is a switch that works by touch, mouse or keyboard" {
 
 test "a loop is still on the beat after the page has stalled" {
   set_time_limit(120s)
-  tab = looping("Bb2 D3 - .")
+  tab = open_page("Bb2 D3 - .", is_looped: true, frame_rate: 20)
   tab.click("Play")
   wait(400ms)
   tab.set_frame_rate(1)
@@ -276,7 +253,7 @@ test "a loop is still on the beat after the page has stalled" {
 
 test "a stall before a loop's first note doesn't cut that note short" {
   set_time_limit(120s)
-  tab = looping("Bb2 D3 - .")
+  tab = open_page("Bb2 D3 - .", is_looped: true, frame_rate: 20)
   tab.set_frame_rate(1)
   tab.click("Play")
   wait(900ms)

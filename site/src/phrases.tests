@@ -1,6 +1,6 @@
 import random
 import test_tabs { BrowserTab, css, open_tab, wait }
-import ./helpers { QuietSpeaker, dot, is_blowing, middle, point_at_dot, positions, text }
+import ./helpers { QuietSpeaker, dot, is_blowing, middle, open_page, point_at_dot, positions, text }
 import ./sound/speaker { Speaker }
 import ./state/sheet { Example }
 
@@ -9,8 +9,7 @@ with test_tabs, Speaker = QuietSpeaker {}
 fn in_entry(number: Int, selector: Str) -> Text { css(".score li:nth-child({number}) {selector}") }
 
 test "a typed phrase gets the positions that save travel" {
-  tab = open_tab("/")
-  tab.type("Phrase", "c3 f3 g3 bb3")
+  tab = open_page("c3 f3 g3 bb3")
   expect text(tab, ".score .note small") == "C3 | F3 | G3 | B♭3"
   expect text(tab, ".score .note b") == "6 | 6 | 4 | 5"
 
@@ -20,8 +19,7 @@ test "a typed phrase gets the positions that save travel" {
 }
 
 test "narrow, thin and ideographic spaces part notes, and a pin leaves them as they are" {
-  tab = open_tab("/")
-  tab.type("Phrase", "Bb2\u{202f}D3\u{2009}F3\u{3000}Bb3")
+  tab = open_page("Bb2\u{202f}D3\u{2009}F3\u{3000}Bb3")
   expect text(tab, ".mistakes p") == ""
   expect text(tab, ".score .note b") == "1 | 4 | 1 | 1" and text(tab, ".best") == "56 cm"
 
@@ -32,8 +30,7 @@ test "narrow, thin and ideographic spaces part notes, and a pin leaves them as t
 }
 
 test "a ♮ means the plain note, and is only on the staff where it cancels a sign" {
-  tab = open_tab("/")
-  tab.type("Phrase", "F#3 f♮@6 ~ G3")
+  tab = open_page("F#3 f♮@6 ~ G3")
   expect text(tab, ".score .note small") == "F♯3 | F3 | G3"
   expect text(tab, ".score .note b") == "5 | 6 | 4" and text(tab, ".best") == "32 cm"
   expect tab.count(css(".score .pinned, .score .granted")) == 2
@@ -49,8 +46,7 @@ test "a ♮ means the plain note, and is only on the staff where it cancels a si
 }
 
 test "each kind of move has its own sign and its own words" {
-  tab = open_tab("/")
-  tab.type("Phrase", "A2 Bb2 F3 F3 Bb3 . A3")
+  tab = open_page("A2 Bb2 F3 F3 Bb3 . A3")
   for i, (sign, words) in [
     (".smear", "A2 to B♭2 smears along harmonic 2"),
     (".crack", "B♭2 to F3 always cracks, since no harmonic reaches both"),
@@ -80,8 +76,7 @@ test "nothing is drawn or counted as a smear across a rest, a repeat or a change
 }
 
 test "each sign and each figure is beside its own label" {
-  tab = open_tab("/")
-  tab.type("Phrase", "C3 F3 G3 Bb3")
+  tab = open_page("C3 F3 G3 Bb3")
   for i, (sign, label) in [
     (".smear", "true smear"),
     (".elsewhere", "only in other positions"),
@@ -106,8 +101,7 @@ test "the keyboard can find out what the beginner's way is" {
 }
 
 test "an accidental applies only to its own note, and the staff cancels it for the next" {
-  tab = open_tab("/")
-  tab.type("Phrase", "F#2 F Bb B")
+  tab = open_page("F#2 F Bb B")
   expect text(tab, ".score .note b") == "5 | 6 | 1 | 7"
   for i, sign in ["♯", "♮", "♭", "♮"] {
     expect tab.texts(in_entry(i + 1, ".symbol text")).join("") == sign
@@ -115,8 +109,7 @@ test "an accidental applies only to its own note, and the staff cancels it for t
 }
 
 test "a natural is drawn only where it's needed, and is no part of the note's name" {
-  tab = open_tab("/")
-  tab.type("Phrase", "F#3 F3 F3 F#3 F2 Bb3 C4 . B3 Gb3 F3")
+  tab = open_page("F#3 F3 F3 F#3 F2 Bb3 C4 . B3 Gb3 F3")
   for i, sign in ["♯", "♮", "", "♯", "", "♭", "", "♮", "♭", "♮"] {
     expect tab.texts(in_entry(i + 1, ".symbol text")).join("") == sign
   }
@@ -125,8 +118,7 @@ test "a natural is drawn only where it's needed, and is no part of the note's na
 }
 
 test "a sharp or a flat that lands on a plain note keeps its own name and sign" {
-  tab = open_tab("/")
-  tab.type("Phrase", "B#3 Cb4 E#3 Fb3")
+  tab = open_page("B#3 Cb4 E#3 Fb3")
   expect text(tab, ".score .note small") == "B♯3 | C♭4 | E♯3 | F♭3"
   expect text(tab, ".symbol text") == "♯ | ♭ | ♯ | ♭"
   expect positions(tab) == "6 7 6 7" and text(tab, ".summary dd") == "35 cm | 45 cm | 2"
@@ -135,8 +127,7 @@ test "a sharp or a flat that lands on a plain note keeps its own name and sign" 
 }
 
 test "the staff shows a note's beats up to four, and a rest of any length as one word" {
-  tab = open_tab("/")
-  tab.type("Phrase", "C3 - D3 - - E3 - - - F3 - - - - . . G3")
+  tab = open_page("C3 - D3 - - E3 - - - F3 - - - - . . G3")
   parts: List<Text> = [".hollow", ".stem", ".symbol circle", ".rest"]
   for i, expected in [[1, 1, 0, 0], [1, 1, 1, 0], [1, 0, 0, 0], [1, 0, 0, 1], [0, 1, 0, 0]] {
     expect parts.map(part => tab.count(css("#entry-{i} {part}"))) == expected
@@ -146,8 +137,7 @@ test "the staff shows a note's beats up to four, and a rest of any length as one
 }
 
 test "the staff puts each note on its own line" {
-  tab = open_tab("/")
-  tab.type("Phrase", "D3 F#3 Gb3 - E2 G4")
+  tab = open_page("D3 F#3 Gb3 - E2 G4")
   for i, (y, ledgers) in [(0.0, 0), (-7.0, 0), (-10.5, 0), (21.0, 1), (-35.0, 3)] {
     expect tab.attribute(in_entry(i + 1, ".symbol"), "transform") == "translate(20 {y})"
     expect tab.count(in_entry(i + 1, ".ledger")) == ledgers
@@ -157,8 +147,7 @@ test "the staff puts each note on its own line" {
 }
 
 test "mistakes are explained, and the rest of the phrase is still planned" {
-  tab = open_tab("/")
-  tab.type("Phrase", "Bb2 C2 F5 la F3 H2")
+  tab = open_page("Bb2 C2 F5 la F3 H2")
   expect tab.texts(css(".mistakes p")) == [
     "C2 falls in the gap between the first two rungs, where the slide can't reach.",
     "F5 is above D5, the top of this chart.",
@@ -169,8 +158,7 @@ test "mistakes are explained, and the rest of the phrase is still planned" {
 }
 
 test "a mistake and its holds are rests, and nothing smears across them" {
-  tab = open_tab("/")
-  tab.type("Phrase", "F3 C2 - - - G3")
+  tab = open_page("F3 C2 - - - G3")
   expect text(tab, ".score .note b, .score .note small, .score .rest") == "6 | F3 | rest | 4 | G3"
   expect tab.count(css(".join, .smear-line, .route-smear, .hollow")) == 0
   expect text(tab, ".summary dd") == "21 cm | 28 cm | 0"
@@ -178,8 +166,7 @@ test "a mistake and its holds are rests, and nothing smears across them" {
 }
 
 test "a mistake before the first note takes no time, and a repeated one is explained once" {
-  tab = open_tab("/")
-  tab.type("Phrase", "C2 - F3 G3 la la A")
+  tab = open_page("C2 - F3 G3 la la A")
   expect text(tab, ".score .note b, .score .note small, .score .rest")
     == "6 | F3 | 4 | G3 | rest | 2 | A3"
   expect tab.count(css(".join")) == 1 and tab.is_visible(in_entry(1, ".smear"))
@@ -188,8 +175,7 @@ test "a mistake before the first note takes no time, and a repeated one is expla
 }
 
 test "a word that's left out for two reasons is given both" {
-  tab = open_tab("/")
-  tab.type("Phrase", "E2 Eb D5 Eb")
+  tab = open_page("E2 Eb D5 Eb")
   expect tab.texts(css(".mistakes p")) == [
     "Eb falls in the gap between the first two rungs, where the slide can't reach.",
     "Eb is above D5, the top of this chart.",
@@ -212,8 +198,7 @@ test "a long paste isn't cut off, or read as another note" {
 }
 
 test "an empty field invites a phrase, and every example fills it without a mistake" {
-  tab = open_tab("/")
-  tab.type("Phrase", "")
+  tab = open_page("")
   expect tab.is_visible("Type a few notes to see where the slide should go.")
   for example in Example.all {
     tab.click(example.title)
@@ -248,8 +233,7 @@ test "after a button, hovering over the chart is enough for Space to blow" {
 }
 
 test "typing goes on when the mouse drifts onto the chart, until Escape is pressed" {
-  tab = open_tab("/")
-  tab.type("Phrase", "F3 G3")
+  tab = open_page("F3 G3")
   point_at_dot(tab, 3, 1)
   for key in ["space", "A", "3"] {
     tab.key_down(key)
@@ -292,8 +276,7 @@ fn is_midway(at: (F64, F64), a: (F64, F64), b: (F64, F64)) -> Bool {
 }
 
 test "the chart lights the phrase's spots, and joins them" {
-  tab = open_tab("/")
-  tab.type("Phrase", "C3 F3 G3")
+  tab = open_page("C3 F3 G3")
   expect text(tab, ".planned") == "C3 | G3 | F3"
   expect tab.count(css(".planned[data-spot='4/6']")) == 1
   expect is_midway(middle(tab, ".route-hop"), dot(tab, 3, 6), dot(tab, 4, 6))
@@ -301,8 +284,7 @@ test "the chart lights the phrase's spots, and joins them" {
 }
 
 test "the address keeps the phrase, for a reload or for a friend" {
-  tab = open_tab("/")
-  tab.type("Phrase", "F#3 - B♭3 & .")
+  tab = open_page("F#3 - B♭3 & .")
   wait(1s)
   friend = open_tab(tab.address(), browser: "friend")
   expect friend.value("Phrase") == "F#3 - B♭3 & ."
@@ -319,15 +301,13 @@ test "a phrase that was cleared is still empty after a reload" {
 }
 
 test "a phrase that has only just been typed survives a reload" {
-  tab = open_tab("/")
-  tab.type("Phrase", "F3 G3 A3")
+  tab = open_page("F3 G3 A3")
   tab.reload()
   expect tab.value("Phrase") == "F3 G3 A3"
 }
 
 test "Back returns to a phrase that an example replaced" {
-  tab = open_tab("/")
-  tab.type("Phrase", "F3 G3 A3")
+  tab = open_page("F3 G3 A3")
   wait(1s)
   tab.click("Taps")
   wait(1s)

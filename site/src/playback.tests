@@ -1,20 +1,12 @@
-import test_tabs { BrowserTab, becomes_true, css, open_tab, wait }
-import ./helpers { QuietSpeaker, is_blowing, note, point_at_dot, text }
+import test_tabs { becomes_true, css, open_tab, wait }
+import ./helpers { QuietSpeaker, is_blowing, note, open_page, play_for, point_at_dot, text }
 import ./sound/speaker { Speaker }
 
 with test_tabs, Speaker = QuietSpeaker {}
 
-// Gives a tab that's sounding the phrase's first note.
-fn playing(phrase: Str) -> BrowserTab {
-  tab = open_tab("/")
-  tab.type("Phrase", phrase)
-  tab.click("Play")
-  wait(250ms)
-  tab
-}
-
 test "Play sounds each note at its suggested spot, lights it in the score, and ends" {
-  tab = playing("C3 F3 - G3")
+  tab = open_page("C3 F3 - G3")
+  play_for(tab, 250ms)
   expect is_blowing(tab) and note(tab) == "C3"
   wait(500ms)
   expect text(tab, ".readout .sum") == "4 × 43.6 = 174.6 Hz"
@@ -27,7 +19,8 @@ test "Play sounds each note at its suggested spot, lights it in the score, and e
 }
 
 test "the speed can be changed in the middle of a phrase" {
-  tab = playing("C3 - F3")
+  tab = open_page("C3 - F3")
+  play_for(tab, 250ms)
   tab.type("Speed", "25")
   wait(2s)
   expect is_blowing(tab) and note(tab) == "C3"
@@ -36,7 +29,8 @@ test "the speed can be changed in the middle of a phrase" {
 }
 
 test "stopping, editing the phrase or leaving the tab ends a performance" {
-  tab = playing("C3 - - - - - - -")
+  tab = open_page("C3 - - - - - - -")
+  play_for(tab, 250ms)
   match each(0..5) {
     0 => tab.click("Stop")
     1 => tab.type("Phrase", "")
@@ -53,7 +47,8 @@ test "stopping, editing the phrase or leaving the tab ends a performance" {
 }
 
 test "a passing pointer leaves a performance alone, and a press takes the horn back" {
-  tab = playing("C3 - - - - - - -")
+  tab = open_page("C3 - - - - - - -")
+  play_for(tab, 250ms)
   point_at_dot(tab, 6, 1)
   expect note(tab) == "C3"
   tab.pointer_down()
@@ -64,14 +59,16 @@ test "a passing pointer leaves a performance alone, and a press takes the horn b
 
 test "Space or an arrow key takes the horn back too" {
   (key, name) = each(("space", "C3"), ("up", "F3"), ("left", "D♭3"), ("shift+up", "C3"))
-  tab = playing("C3 - - - - - - -")
+  tab = open_page("C3 - - - - - - -")
+  play_for(tab, 250ms)
   tab.press_in(css("#chart"), key)
   wait(300ms)
   expect not is_blowing(tab) and note(tab) == name and tab.is_visible("Play")
 }
 
 test "a note in the score can be heard by itself, even during a performance" {
-  tab = playing("C3 - - F3")
+  tab = open_page("C3 - - F3")
+  play_for(tab, 250ms)
   tab.click("F3 in position 6, on harmonic 4")
   wait(200ms)
   expect is_blowing(tab) and note(tab) == "F3" and tab.count(css(".crack-label")) == 0
@@ -98,7 +95,8 @@ test "a note that's pressed is blown for a beat and a half, at the speed that's 
 
 test "pressing a mark tries that move, which cracks only if the mark says so" {
   set_time_limit(120s)
-  tab = playing("G2 Bb2 B2")
+  tab = open_page("G2 Bb2 B2")
+  play_for(tab, 250ms)
   tab.click("G2 to B♭2 smears along harmonic 2")
   expect not becomes_true(2s, () => tab.count(css(".crack-label")) == 1)
   expect note(tab) == "B♭2"
@@ -107,7 +105,8 @@ test "pressing a mark tries that move, which cracks only if the mark says so" {
 }
 
 test "a tongued leap doesn't crack on a slow screen" {
-  tab = playing("Bb2 Bb4 - -")
+  tab = open_page("Bb2 Bb4 - -")
+  play_for(tab, 250ms)
   tab.set_frame_rate(10)
   wait(800ms)
   expect note(tab) == "B♭4" and tab.count(css(".crack-label")) == 0

@@ -1,7 +1,7 @@
 // Two fingers, the Space key and the page's own playing all share the one horn.
 import random
-import test_tabs { BrowserTab, css, open_tab, wait }
-import ./helpers { QuietSpeaker, dot, is_blowing, note }
+import test_tabs { BrowserTab, css, wait }
+import ./helpers { QuietSpeaker, dot, is_blowing, note, open_page }
 import ./sound/speaker { Speaker }
 
 with test_tabs, Speaker = QuietSpeaker {}
@@ -98,9 +98,8 @@ fn any_step(edit rng: random.Rng) -> Step {
 
 test "however the players overlap, the right one's note sounds, and none sticks on" {
   set_time_limit(4m)
-  var rng = random.new(each(1, 2)), session = Session { tab: open_tab("/") }
-  session.tab.set_frame_rate(10)
-  session.tab.type("Phrase", "G2{"-".repeat(100)}")
+  var rng = random.new(each(1, 2))
+  var session = Session { tab: open_page("G2{"-".repeat(100)}", frame_rate: 10) }
   session.touch(1, :near)
   for _ in 0..40 {
     session.act(any_step(edit rng))

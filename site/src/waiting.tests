@@ -1,10 +1,11 @@
 // The page's own playing, while its sound is late.
-import test_tabs { BrowserTab, css, open_tab, wait }
-import ./helpers { is_blowing, is_in_window, note, phone_with, text }
+import test_tabs { BrowserTab, css, wait }
+import ./helpers { is_blowing, is_in_window, note, open_page, phone, text }
 import ./sound/speaker { Speaker }
 import ./sound/synth { Tone }
 
 const loading = "The sound is loading…"
+const phrase = "Bb2 D3 F3 Bb3"
 
 data LateSpeaker { is_ready: Bool = false }
 
@@ -20,12 +21,6 @@ LateSpeaker is Speaker {
 }
 
 type Start = play | lap | one_note | one_mark
-
-fn opened_for(start: Start) -> BrowserTab {
-  tab = open_tab("/#{if start == :lap { "loop&" } else { "" }}phrase=Bb2,D3,F3,Bb3")
-  tab.set_frame_rate(10)
-  tab
-}
 
 fn begin(tab: BrowserTab, start: Start) {
   tab.click(match start {
@@ -59,7 +54,7 @@ test "however late the sound is, what's played is frame for frame the same as a 
     with test_tabs, Speaker = LateSpeaker {} {
   set_time_limit(120s)
   start = each(Start.all)
-  tab = opened_for(start)
+  tab = open_page(phrase, is_looped: start == :lap, frame_rate: 10)
   begin(tab, start)
   wait(10s)
   expect tab.is_visible(loading) and tab.is_visible("Stop")
@@ -78,7 +73,7 @@ test "whatever stops a phrase cancels one that's waiting" with test_tabs, Speake
   set_time_limit(120s)
   way = each(0..6)
   start = Start.all[way % 4]
-  tab = opened_for(start)
+  tab = open_page(phrase, is_looped: start == :lap, frame_rate: 10)
   begin(tab, start)
   wait(1s)
   expect tab.is_visible(loading)
@@ -102,7 +97,7 @@ test "whatever stops a phrase cancels one that's waiting" with test_tabs, Speake
 
 test "a breath takes the horn from a phrase that's waiting"
     with test_tabs, Speaker = LateSpeaker {} {
-  tab = opened_for(:play)
+  tab = open_page(phrase, frame_rate: 10)
   tab.click("Play")
   tab.focus(css("#chart"))
   tab.key_down("space")
@@ -114,7 +109,7 @@ test "a breath takes the horn from a phrase that's waiting"
 test "a phone sees that the sound is loading, with Stop at either edge of the window"
     with test_tabs, Speaker = LateSpeaker {} {
   set_time_limit(120s)
-  tab = phone_with("C3 ".repeat(60))
+  tab = open_page("C3 ".repeat(60), device: phone, frame_rate: 10)
   tab.tap("Play")
   for distance in [-220.0, 1100.0] {
     tab.scroll_by("Stop", 0.0, distance)
