@@ -61,19 +61,21 @@ test "a player who scrolls up to the chart stays there, until they next press Pl
   expect screen.shows_note_and_stop()
 }
 
+type Scroller = wheel | finger | arrow_key
+
 test "a small scroll by the wheel, a finger or a key is left alone too" {
   set_time_limit(120s)
   screen = playing(upright)
   wait(12s)
   followed = screen.top_of_score()
-  match each(0..3) {
-    0 => screen.tab.scroll_by(css(sounding), 0.0, -30.0)
-    1 => {
+  match each(Scroller.all) {
+    :wheel => screen.tab.scroll_by(css(sounding), 0.0, -30.0)
+    :finger => {
       screen.tab.finger_down(css(sounding), 10.0, 10.0)
       screen.tab.finger_move(css(sounding), 10.0, 70.0)
       screen.tab.finger_up()
     }
-    else => screen.tab.press("up")
+    :arrow_key => screen.tab.press("up")
   }
 
   wait(6s)

@@ -91,6 +91,42 @@ pub fn point_at_dot(tab: BrowserTab, harmonic: Int, position: Int, above: F64 = 
   tab.point_at(css("#chart"), x, y - above)
 }
 
+// Every way to stop what the page is playing. Two of them blow a note of the player's own.
+pub table Interruption | is_a_breath: Bool {
+  stop_button          | false
+  typing               | false
+  example              | false
+  loop_switch          | false
+  arrow_key            | false
+  leaving              | false
+  back                 | false
+  clearing             | false
+  space                | true
+  chart_press          | true
+}
+
+pub fn interrupt(tab: BrowserTab, way: Interruption) {
+  match way {
+    :stop_button => tab.click("Stop")
+    :typing => tab.type("Phrase", "A3")
+    :example => tab.click("Taps")
+    :loop_switch => tab.click("Loop")
+    :arrow_key => tab.press_in(css("#chart"), "up")
+    :leaving => {
+      tab.hide()
+      tab.show()
+    }
+    :back => tab.back()
+    :clearing => tab.type("Phrase", "")
+    :space => tab.press_in(css("#chart"), "space")
+    :chart_press => {
+      point_at_dot(tab, 6, 1)
+      tab.pointer_down()
+      tab.pointer_up()
+    }
+  }
+}
+
 pub type Means = touch | mouse | keyboard
 
 // The keyboard gets there by Tab alone.

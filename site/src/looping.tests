@@ -1,8 +1,8 @@
 // The Loop switch, and what it does to the score, to Play and to the address.
 import test_tabs { BrowserTab, css, open_tab, role, wait }
 import ./helpers {
-  Means, QuietSpeaker, heard, is_blowing, open_page, phone, point_at_dot, positions, press, sound,
-  text,
+  Interruption, Means, QuietSpeaker, heard, interrupt, is_blowing, open_page, phone, play_for,
+  positions, press, sound, text,
 }
 import ./sound/speaker { Speaker }
 import ./state/sheet { Example }
@@ -118,42 +118,29 @@ test "one note is tongued on every beat, and an empty field can't be played" {
 
 test "a later lap stops in each way that a phrase does, and at the switch" {
   set_time_limit(120s)
-  tab = open_page("G3", is_looped: true, frame_rate: 20)
-  for way in 0..8 {
-    if not tab.is_checked("Loop") { tab.click("Loop") }
-    tab.click("Play")
-    wait(700ms)
+  tab = open_page(frame_rate: 20)
+  for way in Interruption.all {
+    // Loop is switched on last, so that's what Back undoes.
+    if tab.is_checked("Loop") { tab.click("Loop") }
+    tab.type("Phrase", "G3")
+    tab.click("Loop")
+    play_for(tab, 700ms)
     expect is_blowing(tab)
-    match way {
-      0 => tab.click("Stop")
-      1 => tab.click("Loop")
-      2 => tab.back()
-      3 => tab.type("Phrase", "A3")
-      4 => tab.press_in(css("#chart"), "space")
-      5 => tab.press_in(css("#chart"), "up")
-      6 => {
-        point_at_dot(tab, 6, 1)
-        tab.pointer_down()
-        tab.pointer_up()
-      }
-      else => {
-        tab.hide()
-        tab.show()
-      }
-    }
-
+    interrupt(tab, way)
     expect heard(tab, beat) == "," and tab.is_visible("Play")
   }
 }
 
+type Sounding = phrase | one_note | one_mark | own_breath
+
 test "switching Loop on stops a phrase, a note, a mark or the player's own breath" {
   set_time_limit(120s)
   tab = open_tab("/#phrase=C3---F3")
-  match each(0..4) {
-    0 => tab.click("Play")
-    1 => tab.click(css("#entry-0 .note"))
-    2 => tab.click(css(".join"))
-    else => tab.key_down("space")
+  match each(Sounding.all) {
+    :phrase => tab.click("Play")
+    :one_note => tab.click(css("#entry-0 .note"))
+    :one_mark => tab.click(css(".join"))
+    :own_breath => tab.key_down("space")
   }
 
   wait(200ms)

@@ -1,5 +1,7 @@
 import test_tabs { becomes_true, css, open_tab, wait }
-import ./helpers { QuietSpeaker, is_blowing, note, open_page, play_for, point_at_dot, text }
+import ./helpers {
+  Interruption, QuietSpeaker, interrupt, is_blowing, note, open_page, play_for, point_at_dot, text,
+}
 import ./sound/speaker { Speaker }
 
 with test_tabs, Speaker = QuietSpeaker {}
@@ -28,20 +30,12 @@ test "the speed can be changed in the middle of a phrase" {
   expect note(tab) == "F3"
 }
 
-test "stopping, editing the phrase or leaving the tab ends a performance" {
+test "each way to stop a phrase ends a performance" {
+  set_time_limit(120s)
   tab = open_page("C3 - - - - - - -")
   play_for(tab, 250ms)
-  match each(0..5) {
-    0 => tab.click("Stop")
-    1 => tab.type("Phrase", "")
-    2 => tab.click("Taps")
-    3 => tab.back()
-    else => {
-      tab.hide()
-      tab.show()
-    }
-  }
-
+  expect is_blowing(tab)
+  interrupt(tab, each(Interruption.all))
   wait(100ms)
   expect not is_blowing(tab) and tab.is_visible("Play")
 }

@@ -1,6 +1,6 @@
 // The page's own playing, while its sound is late.
 import test_tabs { BrowserTab, css, wait }
-import ./helpers { is_blowing, is_in_window, note, open_page, phone, text }
+import ./helpers { Interruption, interrupt, is_blowing, is_in_window, note, open_page, phone, text }
 import ./sound/speaker { Speaker }
 import ./sound/synth { Tone }
 
@@ -30,7 +30,7 @@ fn begin(tab: BrowserTab, start: Start) {
   })
 }
 
-fn has_sounded() -> Bool { Speaker.play.calls.any(call => call.args.tone.breath > 0) }
+fn tones_sounded() -> Int { Speaker.play.calls.count(call => call.args.tone.breath > 0) }
 
 fn lit_note(tab: BrowserTab) -> Text { text(tab, "[aria-current=true] .note small") }
 
@@ -58,7 +58,7 @@ test "however late the sound is, what's played is frame for frame the same as a 
   begin(tab, start)
   wait(10s)
   expect tab.is_visible(loading) and tab.is_visible("Stop")
-  expect not has_sounded() and lit_note(tab) == ""
+  expect tones_sounded() == 0 and lit_note(tab) == ""
   Speaker.is_ready = true
   first = frames(tab)
   expect not tab.is_visible(loading)
@@ -71,28 +71,20 @@ test "however late the sound is, what's played is frame for frame the same as a 
 
 test "whatever stops a phrase cancels one that's waiting" with test_tabs, Speaker = LateSpeaker {} {
   set_time_limit(120s)
-  way = each(0..6)
-  start = Start.all[way % 4]
+  way = each(Interruption.all)
+
+  // Every pair would take too long, so the ways to start take turns.
+  start = Start.all[Int(way) % Start.all.size]
   tab = open_page(phrase, is_looped: start == :lap, frame_rate: 10)
   begin(tab, start)
   wait(1s)
-  expect tab.is_visible(loading)
-  match way {
-    0 => tab.click("Stop")
-    1 => tab.type("Phrase", "C3")
-    2 => tab.click("Taps")
-    3 => tab.click("Loop")
-    4 => tab.press_in(css("#chart"), "up")
-    else => {
-      tab.hide()
-      tab.show()
-    }
-  }
-
+  expect tab.is_visible(loading) and tones_sounded() == 0
+  interrupt(tab, way)
   expect tab.is_visible("Play") and not tab.is_visible(loading)
+  by_the_player = if way.is_a_breath { tones_sounded() } else { 0 }
   Speaker.is_ready = true
   wait(5s)
-  expect not has_sounded() and tab.is_visible("Play")
+  expect tones_sounded() == by_the_player and tab.is_visible("Play")
 }
 
 test "a breath takes the horn from a phrase that's waiting"
