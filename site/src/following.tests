@@ -34,8 +34,8 @@ fn Screen.top_of_score(self) -> F64 { @tab.bounding_box(css(".score")).y }
 test "each note is in the window while it sounds, and so is Stop" {
   set_time_limit(120s)
   screen = playing(each(laptop, upright, sideways))
-  for number in 1..=48 {
-    expect screen.tab.attribute(css(".score li:nth-child({number})"), "aria-current") == "true"
+  for entry in 0..48 {
+    expect screen.tab.attribute(css("#entry-{entry}"), "aria-current") == "true"
     expect screen.shows_note_and_stop() and screen.tab.is_visible("Stop")
     wait(400ms)
   }
@@ -43,7 +43,7 @@ test "each note is in the window while it sounds, and so is Stop" {
   // Play is still at hand, and goes back to the first note.
   expect screen.shows(".transport button")
   play_for(screen.tab, 400ms)
-  expect screen.shows(".score li:first-child") and screen.shows_note_and_stop()
+  expect screen.shows("#entry-0") and screen.shows_note_and_stop()
 }
 
 test "a player who scrolls up to the chart stays there, until they next press Play" {

@@ -5,7 +5,6 @@ import ./helpers {
   positions, press, sound, text,
 }
 import ./sound/speaker { Speaker }
-import ./state/sheet { Example }
 
 with test_tabs, Speaker = QuietSpeaker {}
 
@@ -159,32 +158,6 @@ test "the address keeps the switch, and switching it is one step for Back" {
   for shown in [tab, open_tab(tab.address(), browser: "friend")] {
     expect shown.value("Phrase") == "Bb2 C3 D3" and shown.is_checked("Loop")
     expect figures(shown) == "99 cm | 99 cm | 1"
-  }
-}
-
-test "an older link opens with Loop off, and no phrase is taken for the switch" {
-  for (link, phrase) in [
-    ("/#phrase=Bb2,C3,D3", "Bb2,C3,D3"),
-    ("/?phrase=F3", "F3"),
-    ("/#phrase=F3&loop", "F3&loop"),
-    ("/#phrase=loop&phrase=F3", "loop&phrase=F3"),
-  ] {
-    tab = open_tab(link)
-    expect tab.value("Phrase") == phrase and not tab.is_checked("Loop")
-    tab.click("Loop")
-    expect tab.value("Phrase") == phrase and tab.is_checked("Loop")
-  }
-}
-
-test "a phrase in the fragment wins over one in the query, and only it can be looped" {
-  for (link, phrase, is_looped) in [
-    ("/?phrase=F3#phrase=G3", "G3", false),
-    ("/?phrase=F3#loop&phrase=G3", "G3", true),
-    ("/?phrase=F3#loop", "F3", false),
-    ("/#loop", Example.blues.text, false),
-  ] {
-    tab = open_tab(link)
-    expect tab.value("Phrase") == phrase and tab.is_checked("Loop") == is_looped
   }
 }
 

@@ -1,17 +1,82 @@
 // The phrase field, the other controls and the chart all share the one keyboard.
 import random
 import test_tabs { BoundingBox, BrowserTab, css, open_tab, wait }
-import ./helpers { QuietSpeaker, is_blowing, point_at_dot, text }
+import ./helpers { QuietSpeaker, is_blowing, open_page, point_at_dot, text }
 import ./sound/speaker { Speaker }
+import ./state/sheet { Example }
 
 with test_tabs, Speaker = QuietSpeaker {}
+
+test "Space types in the field and presses a button, until the chart is pressed" {
+  tab = open_tab("/")
+  tab.press_in("Taps", "space")
+  expect tab.value("Phrase") == Example.taps.text
+
+  tab.type("Phrase", "F3")
+  tab.key_down("space")
+  expect not is_blowing(tab)
+  tab.key_up("space")
+
+  point_at_dot(tab, 3, 1)
+  tab.pointer_down()
+  tab.pointer_up()
+  tab.key_down("space")
+  expect is_blowing(tab) and tab.value("Phrase") == "F3 "
+}
+
+test "after a button, hovering over the chart is enough for Space to blow" {
+  tab = open_tab("/")
+  tab.click("Taps")
+  point_at_dot(tab, 3, 1)
+  tab.key_down("space")
+  expect is_blowing(tab)
+}
+
+test "typing goes on when the mouse drifts onto the chart, until Escape is pressed" {
+  tab = open_page("F3 G3")
+  point_at_dot(tab, 3, 1)
+  for key in ["space", "A", "3"] {
+    tab.key_down(key)
+    expect not is_blowing(tab)
+    tab.key_up(key)
+  }
+
+  expect tab.value("Phrase") == "F3 G3 A3"
+  tab.press("escape")
+  tab.key_down("space")
+  expect is_blowing(tab) and tab.value("Phrase") == "F3 G3 A3"
+}
+
+test "a selection that's dragged too far, onto the chart, can still be typed over" {
+  tab = open_tab("/?phrase=F3")
+  tab.point_at("Phrase", 4.0, 20.0)
+  tab.pointer_down()
+  point_at_dot(tab, 10, 7)
+  tab.pointer_up()
+  tab.press("g")
+  expect tab.value("Phrase") == "g"
+}
+
+test "a control keeps the keys during its drag, and the field does until the chart is pressed" {
+  control = each("Phrase", "Speed", "Breath")
+  tab = open_tab("/?phrase=F3")
+  tab.hover(control)
+  tab.pointer_down()
+  point_at_dot(tab, 10, 7)
+  expect tab.is_focused(control)
+  tab.pointer_up()
+  expect tab.is_focused(if control == "Phrase" { "Phrase" } else { css("#chart") })
+
+  tab.finger_down(css("#chart"), 100.0, 100.0)
+  expect tab.is_focused(css("#chart"))
+}
 
 type Holder = field | control | chart
 type Step = go_to_field | use_button | use_slider | press_chart | escape | wander
 
 // Passes over each part of the page, for long enough to open its tooltip, and ends on the chart.
 fn wander(tab: BrowserTab) {
-  for part in [".examples", ".summary div:nth-child(2)", ".score li:first-child .note", ".force"] {
+  for part in [".examples", ".summary div:nth-child(2)", "#entry-0 .note", ".force"] {
     tab.hover(css(part))
     wait(400ms)
   }
@@ -109,4 +174,11 @@ test "Escape leaves the field even while a tooltip is open" {
   expect tab.is_visible(css("[role=tooltip]"))
   tab.press("escape")
   expect tab.is_focused(css("#chart"))
+}
+
+test "the keyboard can find out what the beginner's way is" {
+  tab = open_tab("/")
+  tab.press_in("Speed", "tab")
+  wait(400ms)
+  expect text(tab, "[role=tooltip]").starts_with("The travel if every note")
 }
