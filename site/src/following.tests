@@ -13,8 +13,13 @@ data Screen { tab: BrowserTab, device: Device }
 
 // Gives a screen that's sounding the first of 48 notes.
 fn playing(device: Device, is_looped: Bool = false) -> Screen {
-  phrase = if is_looped { "Bb2 C3 D3 ".repeat(16) } else { "C3 D3 E3 F3 G3 A3 ".repeat(8) }
-  tab = open_page(phrase, is_looped: is_looped, device: device, frame_rate: 10)
+  phrase = if is_looped { "Bb2,C3,D3,".repeat(16) } else { "C3,D3,E3,F3,G3,A3,".repeat(8) }
+  tab = open_page(
+    is_looped: is_looped,
+    address: "/#phrase={phrase}",
+    device: device,
+    frame_rate: 10,
+  )
   play_for(tab, 400ms)
   Screen { tab, device }
 }

@@ -15,11 +15,13 @@ pub data Device { width: Int, height: Int, has_touch: Bool = false }
 
 pub const phone = Device { width: 390, height: 800, has_touch: true }
 
-// Opens the page, types the phrase if there is one, and then switches Loop on if that's asked for.
-// Every frame has to be run, so a test that waits for long asks for a low frame rate.
+// Opens the address, types the phrase if there is one, and then switches Loop on if that's asked
+// for. Every key and every frame takes time, so put a long phrase in the address, and ask for a low
+// frame rate before a long wait.
 pub fn open_page(
   phrase: Str? = none,
   is_looped: Bool = false,
+  address: Str = "/",
   device: Device? = none,
   frame_rate: Int = 60,
 ) -> BrowserTab {
@@ -29,7 +31,7 @@ pub fn open_page(
     tab.resize(it.width, it.height)
   }
 
-  tab.visit("/")
+  tab.visit(address)
   tab.set_frame_rate(frame_rate)
   if phrase is some(typed) { tab.type("Phrase", typed) }
   if is_looped { tab.click("Loop") }
