@@ -35,7 +35,7 @@ pub live is_performing = @show is not none
 pub live is_playing_phrase = @show?.is_whole_phrase else false
 
 // A performance doesn't begin until it can be heard, or it's known that it can't.
-pub live is_waiting = wait_for_sound.running
+pub live is_waiting = delay_performance.running
 
 // The note of the score that the performance has reached.
 pub var current_entry: Int? = none
@@ -129,7 +129,7 @@ pub fn end_breath(breath: Breath) {
 pub fn fall_silent() {
   @heading = none
   @show = none
-  wait_for_sound.stop()
+  delay_performance.stop()
   @current_entry = none
   @breaths.clear()
   set_blowing(false)
@@ -139,10 +139,11 @@ pub fn perform(take wanted: Performance) {
   fall_silent()
   @show = wanted
   Speaker.prepare()
-  wait_for_sound()
+  delay_performance()
 }
 
-action wait_for_sound() {
+// It does nothing but last, since the performance stands still for as long as this is running.
+action delay_performance() {
   restart if running
 
   _ = await Speaker.wait_for_sound()
