@@ -61,22 +61,6 @@ kbd { border-color: var(--brass); color: var(--brass); font-size: 0.9em; }
 .force { display: flex; align-items: center; gap: 0.6rem; color: var(--quiet); font-size: 0.8rem; }
 .force input { width: 5.5rem; }
 
-.notice {
-  position: absolute;
-  inset: auto 0 2rem;
-  width: fit-content;
-  margin: 0 auto;
-  padding: 0.4rem 0.9rem;
-  border-radius: 8px;
-  background: var(--brass);
-  color: var(--night);
-  pointer-events: none;
-}
-
-/* Sound usually starts by itself within a moment, and then this is never seen. */
-.late { animation: appear 0.2s 0.7s backwards; }
-@keyframes appear { from { opacity: 0; } }
-
 @media (pointer: coarse) {
   .with-keys { display: none; }
   .with-touch { display: block; }

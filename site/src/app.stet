@@ -7,6 +7,7 @@ import ./views/coach { Coach }
 import ./views/following
 import ./views/instrument { Instrument }
 import ./views/keys
+import ./views/notices { ChartNotice }
 import ./views/phrase_panel { PhrasePanel }
 import ./views/readout { Readout }
 
@@ -41,7 +42,7 @@ view Page() {
         <p class="axis lips">"← looser" <b>"Lips and harmonic"</b> "tighter →"</p>
         <div class="surface">
           <Chart/>
-          <SoundNotice/>
+          <ChartNotice/>
           <Readout trombone={player.trombone}/>
         </div>
         <p class="axis slide">"← in" <b>"Slide position"</b> "out →"</p>
@@ -65,14 +66,4 @@ view KeysHint() {
       <small>"Until then, the keys type in the phrase."</small>
     </span>
   </p>
-}
-
-view SoundNotice() {
-  if speaker.status is :failed(trouble) {
-    <p class="notice" role="alert">"There's no sound. {trouble.explanation}"</p>
-  } else if speaker.status == :loading and player.trombone.is_blowing {
-    <p class="notice late">"The sound is loading…"</p>
-  } else if speaker.status == :asleep and player.trombone.is_blowing {
-    <p class="notice late">"Let go and press again to turn on the sound."</p>
-  }
 }

@@ -40,23 +40,6 @@ textarea {
 .speed { flex: 1; margin-left: 0.6rem; }
 .speed input { flex: 1; width: 0; }
 
-/* It hangs below the bar, or rides up beside Stop if the window ends there. It fades in, so that a
-   short wait doesn't flash. */
-.waiting { position: absolute; inset: 0 0 -2.2rem 7rem; display: flex; pointer-events: none; }
-
-.waiting p {
-  position: sticky;
-  bottom: 0;
-  align-self: end;
-  padding: 0.4rem 0.6rem;
-  border-radius: 8px;
-  background: var(--brass);
-  color: var(--night);
-  animation: appear 0.3s ease-in;
-}
-
-@keyframes appear { from { opacity: 0; } }
-
 .mistakes, .refusals { color: #ffb4a9; font-size: 0.85rem; overflow-wrap: anywhere; }
 :is(.mistakes, .refusals):not(:has(p)) { position: absolute; }
 .refusals p + p { margin-top: 0.3rem; }

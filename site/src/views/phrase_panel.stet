@@ -7,6 +7,7 @@ import ../rules/score { Score }
 import ../state/player
 import ../state/sheet { Example }
 import ./keys
+import ./notices { WaitingNotice }
 import ./score_list { ScoreList }
 
 const most_mistakes_shown = 3
@@ -97,10 +98,7 @@ view Transport() {
         on.input={player.set_speed(value)}
       />
     </label>
-    // This is by Stop, since on a phone the chart and its notices may have scrolled away.
-    <div class="waiting" role="status">
-      if player.is_waiting { <p>"The sound is loading…"</p> }
-    </div>
+    <WaitingNotice/>
   </div>
 }
 
