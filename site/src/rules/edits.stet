@@ -1,9 +1,10 @@
 // Changes one request in a phrase's text, and leaves the rest just as it was typed.
 import ./phrase
 import ./spots { Position }
+import ./words
 
 pub fn with_pin(text: Str, note: Int, pin: Position?) -> Text {
-  (start, end) = phrase.read(text).span(text, note)
+  (start, end) = words.span(text, phrase.read(text).places[note])
   name = phrase.cut_pin(text[start..end]).0
   word: Text = if pin is some(position) { "{name}@{position}" } else { name }
   "{text[..start]}{word}{text[end..]}"
@@ -12,7 +13,8 @@ pub fn with_pin(text: Str, note: Int, pin: Position?) -> Text {
 // Asks for the smear at a note's mark, or drops it if it's asked for.
 pub fn with_smear_toggled(text: Str, from: Int) -> Text {
   typed = phrase.read(text)
-  (start, end) = (typed.span(text, from).1, typed.span(text, from + 1).0)
+  (_, start) = words.span(text, typed.places[from])
+  (end, _) = words.span(text, typed.places[from + 1])
   between = text[start..end]
   changed = if typed.notes[from].asks_smear { between.replace("~", "") } else { "{between}~" }
 

@@ -1,9 +1,9 @@
 // Reads a typed phrase, such as "Bb2 F3@6 - | ~G . Bb". Each note, mistake, hold or rest is one
 // beat.
-import unicode
 import ./beats { beats_of, is_timed, with_word }
 import ./notes { Note }
 import ./spots
+import ./words
 
 // The first note needs something to be near, if it has no octave. This is F3.
 pub const middle_of_range = 53
@@ -66,7 +66,7 @@ pub type Phrase {
   pub readonly opens_with_smear: Bool = false,
   // Which of the text's words each note was read from. It's kept apart from the notes, which the
   // page would otherwise redraw whenever a word is typed ahead of them.
-  places: List<Size> = [],
+  pub readonly places: List<Size> = [],
 }
   claim @places.size == @notes.size
   claim every written in @notes { spots.is_playable(written.note) }
@@ -98,7 +98,7 @@ spec fn has_requests(phrase: Phrase, typed: [Text], end: Int) -> Bool {
 }
 
 pub fn read(text: Str) -> Phrase {
-  spec typed = words(text)
+  spec typed = words.split(text)
 
   // The text can come from a link, and a panic here would blank the page.
   claim never panics
@@ -119,7 +119,7 @@ pub fn read(text: Str) -> Phrase {
   }
 
   var phrase = Phrase {}, notes_tried = 0
-  for at, word in words(text) {
+  for at, word in words.split(text) {
     // A word adds at most one beat, so the counts can't overflow.
     invariant every written in phrase.notes { written.beats + written.rests <= at }
     invariant phrase.notes.size + phrase.mistakes.size <= notes_tried <= most_notes
@@ -128,55 +128,19 @@ pub fn read(text: Str) -> Phrase {
     invariant has_requests(phrase, typed, at)
 
     proof beats.stays_timed(beats_of(phrase.notes), timed_words(typed[..at]), word)
-    if word == "~" {
-      phrase.ask_smear()
-    } else if word is "-" | "." {
-      phrase.add_beat(word == ".")
-    } else if notes_tried < most_notes {
-      phrase.add_note(word, at)
-      notes_tried += 1
-    } else {
-      return Phrase { ..phrase, is_cut_short: true }
+    match words.sign_of(word) {
+      some(:smear) => phrase.ask_smear()
+      some(:hold) => phrase.add_beat(is_rest: false)
+      some(:rest) => phrase.add_beat(is_rest: true)
+      none => {
+        if notes_tried == most_notes { return Phrase { ..phrase, is_cut_short: true } }
+        phrase.add_note(word, at)
+        notes_tried += 1
+      }
     }
   }
 
   phrase
-}
-
-// Bar lines and commas are only for the eye. A phone turns "--" and "..." into one character each.
-const respellings: List<(Text, Text)> = [
-  ("|", " "),
-  (",", " "),
-  ("–", "-"),
-  ("—", "--"),
-  ("…", "..."),
-  ("-", " - "),
-  (".", " . "),
-  ("~", " ~ "),
-]
-
-fn words(text: Str) -> List<Text> {
-  var spaced: Text = text
-  for (from, to) in respellings { spaced = spaced.replace(from, to) }
-  var found = List<Text>()
-  for word in unicode.split_where(spaced, character => character.is_space()) {
-    if not word.is_empty() { found.push(word) }
-  }
-
-  found
-}
-
-// The bytes at which a note begins and ends, in the text that the phrase was read from.
-pub fn Phrase.span(self, text: Str, note: Int) -> (Int, Int) {
-  var start = 0, end = 0
-  for word in words(text)[..@places[note] + 1] {
-    // Only these may have been typed some other way, and no other word can match among them.
-    if word is "-" | "." { continue }
-    start = end + (text[end..].find_bytes(word) else panic("a word comes from its text"))
-    end = start + word.size
-  }
-
-  (start, end)
 }
 
 // A hold lengthens whatever came just before it, whether that's a note or a rest.

@@ -74,82 +74,6 @@ test "a no-break space separates words, and a phone's dash is a hold" {
   expect rhythm("F3 – G3") == [(2, 0), (1, 0)]
 }
 
-// All that have Unicode's White_Space property.
-const spaces = "\t\n\u{b}\u{c}\r \u{85}\u{a0}\u{1680}\u{2028}\u{2029}\u{202f}\u{205f}\u{3000}"
-  + "\u{2000}\u{2001}\u{2002}\u{2003}\u{2004}\u{2005}\u{2006}\u{2007}\u{2008}\u{2009}\u{200a}"
-
-// What a character that ends a word adds to the phrase, or none if it's part of a word. This is
-// kept apart from `respellings`, so that a slip there can't change it too.
-fn meaning(character: Char) -> List<Text>? {
-  if spaces.contains("{character}") { return some([]) }
-  match character {
-    '|' | ',' => some([])
-    '-' | '–' => some(["-"])
-    '—' => some(["-", "-"])
-    '.' => some(["."])
-    '…' => some([".", ".", "."])
-    '~' => some(["~"])
-    else => none
-  }
-}
-
-fn words_by_character(text: Str) -> List<Text> {
-  var found = List<Text>(), word = ""
-  for character in "{text} ".chars {
-    if meaning(character) is some(signs) {
-      if not word.is_empty() { found.push(replace(edit word, "")) }
-      found += signs
-    } else {
-      word.push_char(character)
-    }
-  }
-
-  found
-}
-
-test "every character is a space, a hold, a rest, a smear or part of its word" {
-  for code in 0..=0x10ffff {
-    character = Char.of(code) else continue
-    text = "F3{character}G3"
-    expect words(text) == words_by_character(text)
-  }
-}
-
-const pieces_of_phrases: List<Text> = [
-  "F3",
-  "Bb",
-  "la",
-  " ",
-  "\n",
-  "\u{a0}",
-  "\u{3000}",
-  "|",
-  ",",
-  "-",
-  "–",
-  "—",
-  ".",
-  "…",
-  "~",
-]
-
-test "no word or beat is lost, whatever is next to it" {
-  var texts: List<Text> = [""]
-  for _ in 0..4 {
-    texts = texts.flat_map(text => pieces_of_phrases.map(piece => "{text}{piece}"))
-    for text in texts { expect words(text) == words_by_character(text) }
-  }
-
-  long = "{texts.join("")}{"la".repeat(5000)}"
-  expect words(long) == words_by_character(long)
-}
-
-test "no word or beat is lost from any text" (parts: List<(Text, u8)>) {
-  text =
-    parts.map(((part, pick)) => part + pieces_of_phrases[pick % pieces_of_phrases.size]).join("")
-  expect words(text) == words_by_character(text)
-}
-
 test "a mistake is a beat of rest, and so is each dash or dot after it" {
   expect rhythm("F3 C2 - - - G3") == [(1, 4), (1, 0)]
   expect rhythm("C2 - F3 G3 la la A") == [(1, 0), (1, 2), (1, 0)]
@@ -255,7 +179,7 @@ test "no kind of space, and no ♮ on a plain note, changes what's read" (
 ) {
   pieces: List<Text> = ["F♮3", "F#3", "b♮", "Bb", "f♮@6", "D♮5@2", "E♮", "C♮2", "la", "-", ".", "~"]
   var kinds = List<Char>(), plain = "", varied = ""
-  for space in spaces.chars { kinds.push(space) }
+  for space in words.spaces.chars { kinds.push(space) }
   for (pick, kind, has_sign) in picks {
     word = pieces[pick % pieces.size]
     plain.add(" {word.replace("♮", "")}")
