@@ -1,6 +1,7 @@
 // What a phrase should sound like, beat by beat. It's only used in the phrase reader's claims.
 import ./notes { Note }
 import ./phrase { Written }
+import ./spellings { cut_pin, spell }
 import ./spots
 
 type Sound = begun | held | silent
@@ -24,8 +25,8 @@ pub spec fn beats_of(written: [Written]) -> [Beat] {
 // A playable note begins, pinned or not. A dash carries on the beat before, and any other word is
 // silence.
 spec fn beat_for(word: Str, before: Beat) -> Beat {
-  name = phrase.cut_pin(word).0
-  if phrase.spell(name, before.note) is some(spelled) and spots.is_playable(spelled.number()) {
+  name = cut_pin(word).0
+  if spell(name, before.note) is some(spelled) and spots.is_playable(spelled.number()) {
     return Beat { note: spelled.number(), sound: :begun }
   }
 

@@ -1,11 +1,12 @@
 // Changes one request in a phrase's text, and leaves the rest just as it was typed.
 import ./phrase
+import ./spellings
 import ./spots { Position }
 import ./words
 
 pub fn with_pin(text: Str, note: Int, pin: Position?) -> Text {
   (start, end) = words.span(text, phrase.read(text).places[note])
-  name = phrase.cut_pin(text[start..end]).0
+  name = spellings.cut_pin(text[start..end]).0
   word: Text = if pin is some(position) { "{name}@{position}" } else { name }
   "{text[..start]}{word}{text[end..]}"
 }

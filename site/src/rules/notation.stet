@@ -1,5 +1,6 @@
 // How a phrase is written on the staff: each note's line or space, and the sign before it.
-import ./phrase { Accidental, Written }
+import ./phrase { Written }
+import ./spellings { Accidental }
 
 // Counts lines and spaces up from C0.
 pub fn height(written: Written) -> Int { 7 * written.spelling.octave + written.spelling.letter }

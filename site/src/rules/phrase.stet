@@ -2,6 +2,7 @@
 // beat.
 import ./beats { beats_of, is_timed, with_word }
 import ./notes { Note }
+import ./spellings { Spelling, cut_pin, spell }
 import ./spots
 import ./words
 
@@ -10,29 +11,6 @@ pub const middle_of_range = 53
 
 // The page takes about a second to draw this many, and a link could hold any number.
 pub const most_notes = 1000
-
-const letters = "CDEFGAB"
-const semitones_above_c = [0, 2, 4, 5, 7, 9, 11]
-
-pub table Accidental | shift: Int | in_name: Str | on_staff: Str {
-  flat               | -1         | "♭"          | "♭"
-  natural            | 0          | ""           | "♮"
-  sharp              | 1          | "♯"          | "♯"
-}
-
-type Letter = Int where 0 <= it < 7
-
-// An octave is written as one digit.
-type Octave = Int where 0 <= it <= 9
-
-// A note as it was written, since F♯ and G♭ are on different lines of the staff.
-pub data Spelling { letter: Letter, accidental: Accidental, octave: Octave }
-
-pub fn Spelling.name(self) -> Text { "{Char(letters[@letter])}{@accidental.in_name}{@octave}" }
-
-pub fn Spelling.number(self) -> Int {
-  12 * (@octave + 1) + semitones_above_c[@letter] + @accidental.shift
-}
 
 // `rests` counts the beats of silence that follow the note. `pin` and `asks_smear` are what the
 // player asked for, whether or not it can be granted, and the smear is to the next note.
@@ -209,33 +187,4 @@ fn read_note(word: Str, near: Note) -> Written {
   if number > spots.highest_note { fail Fault.too_high }
   if spots.of_note(number).is_empty() { fail Fault.in_the_gap }
   Written { spelling, note: number, pin }
-}
-
-// Takes an "@" and one digit off the end of a word. Any other "@" stays, and spoils the spelling.
-pub fn cut_pin(word: Str) -> (Str, Int?) {
-  (name, after) = word.cut('@')
-  if after is some(digit) and digit.size == 1 and digit.to_int() is some(pin) { return (name, pin) }
-
-  (word, none)
-}
-
-pub fn spell(word: Str, near: Note) -> Spelling? {
-  capitals = word.upper_ascii()
-  letter = try letters.find(try capitals.bytes.first())
-  after_letter = capitals[1..].replace("♭", "B").replace("♯", "#")
-  (accidental, digits) = cut_accidental(after_letter)
-  lowest = Spelling { letter, accidental, octave: 0 }
-  octave = match digits.size {
-    0 => (near - lowest.number() + 6) / 12
-    1 => try digits.to_int()
-    else => return none
-  }
-
-  Spelling { ..lowest, octave: try Octave.of(octave) }
-}
-
-fn cut_accidental(text: Str) -> (Accidental, Str) {
-  if text.strip_prefix("B") is some(rest) { return (:flat, rest) }
-  if text.strip_prefix("#") is some(rest) { return (:sharp, rest) }
-  (:natural, text.strip_prefix("♮") else text)
 }

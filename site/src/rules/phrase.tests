@@ -58,12 +58,6 @@ test "a note takes at most one sign, straight after its letter" {
   for word in ["♮", "♮3", "♮F3", "F3♮", "F@1♮"] { expect faults(word) == [:not_a_note] }
 }
 
-test "every sign that the staff draws can be typed" {
-  for accidental in Accidental.all {
-    expect spell("F{accidental.on_staff}3", 53)?.accidental == accidental
-  }
-}
-
 test "a dash holds and a dot rests" {
   expect rhythm("- . F3 - - G3 . - A3-.") == [(3, 0), (1, 2), (2, 1)]
   expect rhythm("F3— G3…") == [(3, 0), (1, 3)]

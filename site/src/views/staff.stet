@@ -1,7 +1,8 @@
 // One note's share of a bass staff.
 import ../rules/notation { height }
-import ../rules/phrase { Accidental, Written }
+import ../rules/phrase { Written }
 import ../rules/score { Entry }
+import ../rules/spellings { Accidental }
 import ./colors { hue }
 
 const middle_line = 22
