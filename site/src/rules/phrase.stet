@@ -1,7 +1,9 @@
 // Reads a typed phrase, such as "Bb2 F3@6 - | ~G . Bb". Each note, mistake, hold or rest is one
-// beat.
-import ./beats { beats_of, is_timed, with_word }
+// beat. The spec functions in its claims are all in phrase_spec.stet.
 import ./notes { Note }
+import ./phrase_spec {
+  beats_of, has_requests, is_timed, is_true_of, note_count, timed_words, with_word,
+}
 import ./spellings { Spelling, cut_pin, spell }
 import ./spots
 import ./words
@@ -51,30 +53,6 @@ pub type Phrase {
   // Wherever its text came from, it's never too much to plan and draw.
   claim @notes.size + @mistakes.size <= most_notes
 
-spec fn note_count(typed: [Text]) -> Int { typed.count(word => word is not "-" | "." | "~") }
-
-spec fn timed_words(typed: [Text]) -> [Text] { typed.filter(word => word != "~") }
-
-spec fn has_tilde(typed: [Text], from: Int, to: Int) -> Bool {
-  any at in from..to { typed.get(at) == "~" }
-}
-
-// In the words up to `end`, each note has its own word's pin, and asks for a smear just if there's
-// a "~" between that word and the next note's.
-spec fn has_requests(phrase: Phrase, typed: [Text], end: Int) -> Bool {
-  require end <= typed.size
-
-  phrase.opens_with_smear == has_tilde(typed, 0, phrase.places.first() else end)
-    and every i, written in phrase.notes {
-      (own, next) = (phrase.places[i], phrase.places.get(i + 1) else end)
-      near = if i == 0 { middle_of_range } else { phrase.notes[i - 1].note }
-      own < next <= end
-        and spell(cut_pin(typed[own]).0, near) == written.spelling
-        and cut_pin(typed[own]).1 == written.pin
-        and written.asks_smear == has_tilde(typed, own, next)
-    }
-}
-
 pub fn read(text: Str) -> Phrase {
   spec typed = words.split(text)
 
@@ -105,7 +83,7 @@ pub fn read(text: Str) -> Phrase {
     invariant is_timed(beats_of(phrase.notes), timed_words(typed[..at]))
     invariant has_requests(phrase, typed, at)
 
-    proof beats.stays_timed(beats_of(phrase.notes), timed_words(typed[..at]), word)
+    proof phrase_spec.stays_timed(beats_of(phrase.notes), timed_words(typed[..at]), word)
     match words.sign_of(word) {
       some(:smear) => phrase.ask_smear()
       some(:hold) => phrase.add_beat(is_rest: false)
@@ -138,16 +116,6 @@ fn Phrase.ask_smear(edit self) {
     @opens_with_smear = true
   } else {
     @notes[@notes.size - 1].asks_smear = true
-  }
-}
-
-spec fn is_true_of(fault: Fault, spelling: Spelling?) -> Bool {
-  spelled = spelling else return fault == :not_a_note
-  match fault {
-    :not_a_note => false
-    :too_low => spelled.number() < 28
-    :in_the_gap => 34 < spelled.number() < 40
-    :too_high => spelled.number() > 74
   }
 }
 

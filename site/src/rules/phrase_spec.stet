@@ -1,15 +1,22 @@
-// What a phrase should sound like, beat by beat. It's only used in the phrase reader's claims.
+// What the phrase reader has to do: its beats, its requests and its mistakes. It's only used in the
+// reader's claims. It spells out the signs for itself, so that a slip in `words.sign_of` is caught.
 import ./notes { Note }
-import ./phrase { Written }
-import ./spellings { cut_pin, spell }
+import ./phrase { Fault, Phrase, Written, middle_of_range }
+import ./spellings { Spelling, cut_pin, spell }
 import ./spots
+
+// Counts the words that are tried as notes, so mistakes too.
+pub spec fn note_count(typed: [Text]) -> Int { typed.count(word => word is not "-" | "." | "~") }
+
+// The words that take a beat.
+pub spec fn timed_words(typed: [Text]) -> [Text] { typed.filter(word => word != "~") }
 
 type Sound = begun | held | silent
 
 // Even a silent beat has the latest note, since the next may have to be near it.
 pub data Beat { note: Note, sound: Sound }
 
-spec fn opening_silence() -> Beat { Beat { note: phrase.middle_of_range, sound: :silent } }
+spec fn opening_silence() -> Beat { Beat { note: middle_of_range, sound: :silent } }
 
 pub spec fn beats_of(written: [Written]) -> [Beat] {
   claim result.last()?.note == written.last()?.note
@@ -53,4 +60,35 @@ pub spec fn with_word(heard: [Beat], word: Str) -> [Beat] {
 pub proof fn stays_timed(heard: [Beat], typed: [Text], word: Text) {
   require is_timed(heard, typed)
   claim is_timed(with_word(heard, word), typed + [word])
+}
+
+spec fn has_tilde(typed: [Text], from: Int, to: Int) -> Bool {
+  any at in from..to { typed.get(at) == "~" }
+}
+
+// In the words up to `end`, each note has its own word's pin, and asks for a smear just if there's
+// a "~" between that word and the next note's.
+pub spec fn has_requests(phrase: Phrase, typed: [Text], end: Int) -> Bool {
+  require end <= typed.size
+
+  phrase.opens_with_smear == has_tilde(typed, 0, phrase.places.first() else end)
+    and every i, written in phrase.notes {
+      (own, next) = (phrase.places[i], phrase.places.get(i + 1) else end)
+      near = if i == 0 { middle_of_range } else { phrase.notes[i - 1].note }
+      own < next <= end
+        and spell(cut_pin(typed[own]).0, near) == written.spelling
+        and cut_pin(typed[own]).1 == written.pin
+        and written.asks_smear == has_tilde(typed, own, next)
+    }
+}
+
+// The reason that's given for a mistake is true of the word that was spelled this way.
+pub spec fn is_true_of(fault: Fault, spelling: Spelling?) -> Bool {
+  spelled = spelling else return fault == :not_a_note
+  match fault {
+    :not_a_note => false
+    :too_low => spelled.number() < 28
+    :in_the_gap => 34 < spelled.number() < 40
+    :too_high => spelled.number() > 74
+  }
 }
