@@ -173,7 +173,7 @@ pub fn of_score(entries: [Entry], is_looped: Bool = false) -> Performance {
 
 // Whatever is typed, the breath stops before the slide goes back, so no lap begins with a crack.
 pub proof fn tongues_each_lap(text: Str) {
-  claim if score.plan(phrase.read(text).notes, is_looped: true) is some(planned)
+  claim if score.plan(phrase.read(text).notes, course: :lap) is some(planned)
       and of_score(planned.entries, is_looped: true).gestures.last() is some(way_back) {
     not way_back.is_blowing and way_back.to == planned.entries[0].spot
   }

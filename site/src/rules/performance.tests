@@ -1,10 +1,11 @@
 import ./horn { Horn }
 import ./notes
 import ./phrase
+import ./route { Course }
 import ./smears
 
-fn entries_of(text: Str, is_looped: Bool = false) -> List<Entry> {
-  (score.plan(phrase.read(text).notes, is_looped: is_looped) else panic("it's playable")).entries
+fn entries_of(text: Str, course: Course = :one_way) -> List<Entry> {
+  (score.plan(phrase.read(text).notes, course: course) else panic("it's playable")).entries
 }
 
 // Writes down each note that a horn passes through, with "!" for a crack and "," for a breath.
@@ -133,9 +134,7 @@ test "each beat of a score sounds its own note at its spot, or is silent for a r
   expect not heard(of_score(entries), frame: 175).contains("!")
 }
 
-fn loop_of(text: Str) -> Performance {
-  of_score(entries_of(text, is_looped: true), is_looped: true)
-}
+fn loop_of(text: Str) -> Performance { of_score(entries_of(text, course: :lap), is_looped: true) }
 
 test "a loop tongues its first note on every lap, even where it could smear back" {
   for (text, beats, lap) in [

@@ -2,6 +2,9 @@
 import ./notes { Note }
 import ./spots { Position, Spot }
 
+// Which travel counts. One way ends at the last note, and a lap goes on back to the first.
+pub type Course = one_way | lap
+
 // A note, and how it has to be played.
 pub data Goal { note: Note, position: Position? = none, is_smeared_into: Bool = false }
 
@@ -37,15 +40,14 @@ pub spec fn meets(path: [Spot], goals: [Goal]) -> Bool {
   }
 }
 
-pub spec fn total_travel(path: [Spot]) -> Int {
+spec fn one_way_travel(path: [Spot]) -> Int {
   if path.size < 2 { return 0 }
   last = path.size - 1
-  total_travel(path[..last]) + (path[last].slide() - path[last - 1].slide()).abs()
+  one_way_travel(path[..last]) + (path[last].slide() - path[last - 1].slide()).abs()
 }
 
-// A lap ends with the arm back at the first note.
-pub spec fn arm_travel(path: [Spot], is_looped: Bool) -> Int {
-  total_travel(if is_looped and path.size > 0 { path + [path[0]] } else { path })
+pub spec fn travel_for(path: [Spot], course: Course) -> Int {
+  one_way_travel(if course == :lap and path.size > 0 { path + [path[0]] } else { path })
 }
 
 // Adds up how far out the slide is at each note. It only breaks ties, in favor of the more
@@ -62,38 +64,38 @@ pub spec fn is_habitual(path: [Spot]) -> Bool {
 }
 
 // Both sums are in millimeters.
-pub type Route {
-  pub readonly spots: List<Spot> = [],
-  pub readonly travel: Int = 0,
-  stretch: Int = 0,
-}
-  claim @travel == total_travel(@spots) and @travel >= 0
+pub type Route { pub readonly spots: List<Spot> = [], one_way_travel: Int = 0, stretch: Int = 0 }
+  claim @one_way_travel == one_way_travel(@spots) and @one_way_travel >= 0
   claim @stretch == total_stretch(@spots)
 
 fn Route.step_to(self, spot: Spot) -> Int {
   if @spots.last() is some(last) { (spot.slide() - last.slide()).abs() } else { 0 }
 }
 
-// The travel once through, or for one lap of a loop.
-pub fn Route.distance(self, is_looped: Bool) -> Int {
-  claim result == arm_travel(@spots, is_looped)
+pub fn Route.travel_for(self, course: Course) -> Int {
+  claim result == travel_for(@spots, course)
 
-  if is_looped and @spots.first() is some(start) { @travel + @step_to(start) } else { @travel }
+  way_back = if course == :lap and @spots.first() is some(start) { @step_to(start) } else { 0 }
+  @one_way_travel + way_back
 }
 
 fn Route.then(take self, spot: Spot) -> Route {
   claim result.spots == @spots + [spot]
 
   step = @step_to(spot)
-  Route { spots: @spots + [spot], travel: @travel + step, stretch: @stretch + spot.slide() }
+  Route {
+    spots: @spots + [spot],
+    one_way_travel: @one_way_travel + step,
+    stretch: @stretch + spot.slide(),
+  }
 }
 
 // Returns none if no choice of spots meets the goals.
-pub fn shortest(goals: [Goal], is_looped: Bool = false) -> Route? {
+pub fn shortest(goals: [Goal], course: Course = :one_way) -> Route? {
   claim if result is some(route) { meets(route.spots, goals) }
   claim every other: List<Spot> {
     if meets(other, goals) {
-      result is some(route) and arm_travel(route.spots, is_looped) <= arm_travel(other, is_looped)
+      result is some(route) and travel_for(route.spots, course) <= travel_for(other, course)
     }
   }
 
@@ -101,19 +103,24 @@ pub fn shortest(goals: [Goal], is_looped: Bool = false) -> Route? {
   claim every other: List<Spot> {
     if meets(other, goals)
         and result is some(route)
-        and arm_travel(route.spots, is_looped) == arm_travel(other, is_looped) {
+        and travel_for(route.spots, course) == travel_for(other, course) {
       total_stretch(route.spots) <= total_stretch(other)
     }
   }
 
-  routes = if is_looped and goals.size > 0 { best_laps(goals) } else { best_to_each_end(goals) }
-  routes.min_by(route => (route.distance(is_looped), route.stretch))
+  routes = if course == :lap and goals.size > 0 {
+    best_laps(goals)
+  } else {
+    best_to_each_end(goals)
+  }
+
+  routes.min_by(route => (route.travel_for(course), route.stretch))
 }
 
 // One of the routes is as good a lap as the path.
 spec fn is_matched_as_lap(path: [Spot], routes: [Route]) -> Bool {
   any route in routes {
-    (lap, other) = (arm_travel(route.spots, true), arm_travel(path, true))
+    (lap, other) = (travel_for(route.spots, :lap), travel_for(path, :lap))
     lap < other or (lap == other and route.stretch <= total_stretch(path))
   }
 }
@@ -177,14 +184,14 @@ fn best_to_each_end(goals: [Goal]) -> List<Route> {
 }
 
 spec fn is_no_worse(route: Route, travel: Int, stretch: Int) -> Bool {
-  route.travel < travel or (route.travel == travel and route.stretch <= stretch)
+  route.one_way_travel < travel or (route.one_way_travel == travel and route.stretch <= stretch)
 }
 
 // One of the routes ends where the path does, and is as good a way to get there.
 spec fn is_matched(path: [Spot], routes: [Route]) -> Bool {
   any route in routes {
     route.spots.last() == path.last()
-      and is_no_worse(route, total_travel(path), total_stretch(path))
+      and is_no_worse(route, one_way_travel(path), total_stretch(path))
   }
 }
 
@@ -220,7 +227,11 @@ fn best_to(spot: Spot, routes: [Route], goal: Goal) -> Route? {
   claim every route in routes {
     if goal.can_follow(route.spots.last(), spot) {
       result is some(longer)
-        and is_no_worse(longer, route.travel + route.step_to(spot), route.stretch + spot.slide())
+        and is_no_worse(
+          longer,
+          route.one_way_travel + route.step_to(spot),
+          route.stretch + spot.slide(),
+        )
     }
   }
 
@@ -228,7 +239,7 @@ fn best_to(spot: Spot, routes: [Route], goal: Goal) -> Route? {
   nearest = try routes.min_by(route => {
     (
       not goal.can_follow(route.spots.last(), spot),
-      route.travel + route.step_to(spot),
+      route.one_way_travel + route.step_to(spot),
       route.stretch,
     )
   })

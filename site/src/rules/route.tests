@@ -29,7 +29,7 @@ test "an empty tune takes no travel, and one with an unplayable note has no rout
 }
 
 test "habit goes all the way in for F3, and all the way out again" {
-  expect by_habit([48, 53, 48])?.travel == 2 * (495 - 2)
+  expect by_habit([48, 53, 48])?.travel_for(:one_way) == 2 * (495 - 2)
 }
 
 test "habit takes the positions of a beginner's chart, all the way up" {
@@ -50,7 +50,7 @@ fn least_travel(from: Spot?, tune: [Note]) -> Int {
 
 test "no way of playing a tune is shorter" (picks: [u8; 7]) {
   tune = picks.map(pick => Note(40 + pick % 35))
-  expect shortest(freely(tune))?.travel == least_travel(none, tune)
+  expect shortest(freely(tune))?.travel_for(:one_way) == least_travel(none, tune)
 }
 
 // The score would mark it as the same note again, though the move cracks.
@@ -74,25 +74,25 @@ test "goals that can't be met have no route" {
 }
 
 fn lap_of(tune: [Note]) -> Route {
-  shortest(freely(tune), is_looped: true) else panic("it's playable")
+  shortest(freely(tune), course: :lap) else panic("it's playable")
 }
 
 test "a loop counts the way back, which can change a position" {
   // E3 is nearer to C3 in seventh position, but its second is on the way back to B♭2.
   expect positions([46, 48, 52]) == [1, 6, 7]
   lap = lap_of([46, 48, 52])
-  expect lap.spots.map(spot => Int(spot.position)) == [1, 6, 2] and lap.distance(true) == 2 * 495
+  expect lap.spots.map(spot => Int(spot.position)) == [1, 6, 2] and lap.travel_for(:lap) == 2 * 495
 }
 
 test "a loop of one note or none takes no travel, and goals that can't be met have no lap" {
-  expect lap_of([]).distance(true) == 0 and lap_of([53]).distance(true) == 0
-  expect shortest([Goal { note: 53, position: 2 }], is_looped: true) is none
-  expect shortest([Goal { note: 53, is_smeared_into: true }], is_looped: true) is none
+  expect lap_of([]).travel_for(:lap) == 0 and lap_of([53]).travel_for(:lap) == 0
+  expect shortest([Goal { note: 53, position: 2 }], course: :lap) is none
+  expect shortest([Goal { note: 53, is_smeared_into: true }], course: :lap) is none
 }
 
 test "a lap takes the same travel whichever of its notes comes first" (picks: [u8; 7]) {
   tune = picks.map(pick => Note(40 + pick % 35))
   for at in 1..tune.size {
-    expect lap_of(tune[at..] + tune[..at]).distance(true) == lap_of(tune).distance(true)
+    expect lap_of(tune[at..] + tune[..at]).travel_for(:lap) == lap_of(tune).travel_for(:lap)
   }
 }

@@ -1,7 +1,7 @@
 // A phrase as the page shows it, with a spot for each note and a mark between each pair.
 import ./phrase { Written }
 import ./requests { Verdict }
-import ./route
+import ./route { Course }
 import ./smears { Join }
 import ./spots { Spot }
 
@@ -12,14 +12,14 @@ pub fn Entry.is_pinned(self) -> Bool { @written.pin == @spot.position }
 
 pub fn Entry.has_refused_pin(self) -> Bool { @written.pin is not none and not @is_pinned() }
 
-// The distances are in millimeters, and for one lap if it's looped. `cost` is the travel that the
-// granted requests add, if any are.
+// All three distances are in millimeters, and for `course`, so a lap's include the way back. `cost`
+// is the travel that the granted requests add, if any are.
 pub data Score {
   entries: List<Entry>,
   travel: Int,
   travel_by_habit: Int,
   cost: Int? = none,
-  is_looped: Bool = false,
+  course: Course = :one_way,
 }
 
 spec fn path_of(score: Score) -> [Spot] { score.entries.map(entry => entry.spot) }
@@ -29,13 +29,13 @@ spec fn verdicts_of(score: Score) -> [Verdict] { score.entries.map(entry => entr
 spec fn travel_without_requests(score: Score) -> Int { score.travel - (score.cost else 0) }
 
 // Returns none if the phrase has a note that the horn can't play.
-pub fn plan(written: [Written], is_looped: Bool = false) -> Score? {
+pub fn plan(written: [Written], course: Course = :one_way) -> Score? {
   spec wanted = written.map(it => it.note)
 
   claim never panics
   claim terminates
   claim (result is not none) == every it in written { spots.is_playable(it.note) }
-  claim if result is some(score) { score.is_looped == is_looped }
+  claim if result is some(score) { score.course == course }
 
   // A request is granted just when the rules say so, and is otherwise refused for their reason.
   claim if result is some(score) {
@@ -49,14 +49,14 @@ pub fn plan(written: [Written], is_looped: Bool = false) -> Score? {
   claim if result is some(score) {
     route.plays(path_of(score), wanted)
       and requests.keeps(path_of(score), written, verdicts_of(score))
-      and score.travel == route.arm_travel(path_of(score), is_looped)
+      and score.travel == route.travel_for(path_of(score), course)
   }
 
   // No other spots that keep them take less, and a tie goes to the shorter slide.
   claim every other: List<Spot> {
     if result is some(score) and requests.keeps(other, written, verdicts_of(score)) {
-      score.travel <= route.arm_travel(other, is_looped)
-        and if score.travel == route.arm_travel(other, is_looped) {
+      score.travel <= route.travel_for(other, course)
+        and if score.travel == route.travel_for(other, course) {
           route.total_stretch(path_of(score)) <= route.total_stretch(other)
         }
     }
@@ -70,14 +70,13 @@ pub fn plan(written: [Written], is_looped: Bool = false) -> Score? {
 
   claim every other: List<Spot> {
     if route.plays(other, wanted) {
-      result is some(score) and travel_without_requests(score) <= route.arm_travel(other, is_looped)
+      result is some(score) and travel_without_requests(score) <= route.travel_for(other, course)
     }
   }
 
   claim if result is some(score) {
     any free: List<Spot> {
-      route.plays(free, wanted)
-        and travel_without_requests(score) == route.arm_travel(free, is_looped)
+      route.plays(free, wanted) and travel_without_requests(score) == route.travel_for(free, course)
     }
   }
 
@@ -94,7 +93,7 @@ pub fn plan(written: [Written], is_looped: Bool = false) -> Score? {
     any habit: List<Spot> {
       route.plays(habit, wanted)
         and route.is_habitual(habit)
-        and score.travel_by_habit == route.arm_travel(habit, is_looped)
+        and score.travel_by_habit == route.travel_for(habit, course)
     }
   }
 
@@ -129,17 +128,17 @@ pub fn plan(written: [Written], is_looped: Bool = false) -> Score? {
   tune = written.map(it => it.note)
   habit = try route.by_habit(tune)
   verdicts = requests.decide(written)
-  best = try route.shortest(requests.goals(written, verdicts), is_looped: is_looped)
+  best = try route.shortest(requests.goals(written, verdicts), course: course)
   entries = entries_for(written, best.spots, verdicts)
-  travel = best.distance(is_looped)
-  var planned = Score { entries, travel, travel_by_habit: habit.distance(is_looped), is_looped }
+  travel = best.travel_for(course)
+  var planned = Score { entries, travel, travel_by_habit: habit.travel_for(course), course }
   prove path_of(planned) == best.spots and verdicts_of(planned) == verdicts
   prove route.plays(best.spots, wanted)
   if planned.entries.any(entry => entry.is_pinned() or entry.smear == :granted) {
-    free = try route.shortest(route.freely(tune), is_looped: is_looped)
-    planned.cost = travel - free.distance(is_looped)
+    free = try route.shortest(route.freely(tune), course: course)
+    planned.cost = travel - free.travel_for(course)
     prove route.plays(free.spots, wanted)
-      and travel_without_requests(planned) == free.distance(is_looped)
+      and travel_without_requests(planned) == free.travel_for(course)
   } else {
     prove every other: List<Spot> {
       if route.plays(other, wanted) { requests.keeps(other, written, verdicts) }
@@ -150,8 +149,8 @@ pub fn plan(written: [Written], is_looped: Bool = false) -> Score? {
 }
 
 // Whatever is typed gets a plan, which the page takes for granted.
-pub proof fn plans_any_text(text: Str, is_looped: Bool) {
-  claim plan(phrase.read(text).notes, is_looped: is_looped) is not none
+pub proof fn plans_any_text(text: Str, course: Course) {
+  claim plan(phrase.read(text).notes, course: course) is not none
 }
 
 fn entries_for(written: [Written], path: [Spot], verdicts: [Verdict]) -> List<Entry> {

@@ -2,8 +2,8 @@ import random
 import ./notes
 import ./smears { Smear }
 
-fn planned(text: Str, is_looped: Bool = false) -> Score {
-  plan(phrase.read(text).notes, is_looped: is_looped) else panic("it's playable")
+fn planned(text: Str, course: Course = :one_way) -> Score {
+  plan(phrase.read(text).notes, course: course) else panic("it's playable")
 }
 
 test "each mark describes the move to the next note" {
@@ -60,7 +60,7 @@ test "the plan keeps each granted request, and has a cost if there is one" {
 
 test "each distance of a loop is for one lap, and no mark leads back to the first note" {
   // F3 is at 493 mm in sixth position and 2 mm in first, and B♭3 is at 0.
-  score = planned("~ F3 ~ Bb3 ~", is_looped: true)
+  score = planned("~ F3 ~ Bb3 ~", course: :lap)
   expect (score.travel, score.travel_by_habit, score.cost) == (2 * 493, 2 * 2, 2 * (493 - 2))
   expect score.entries[1].join is none and score.entries[1].smear == :refused(:not_joined)
 }
@@ -77,10 +77,10 @@ fn every_path(asked: [Asked]) -> List<List<Spot>> {
   paths
 }
 
-fn effort(path: [Spot], is_looped: Bool) -> (Int, Int) {
+fn effort(path: [Spot], course: Course) -> (Int, Int) {
   var travel = 0
   for i in 1..path.size { travel += (path[i].slide() - path[i - 1].slide()).abs() }
-  if is_looped {
+  if course == :lap {
     travel += (path[0].slide() - path[path.size - 1].slide()).abs()
   }
 
@@ -143,19 +143,19 @@ fn any_phrase(edit rng: random.Rng) -> List<Asked> {
 }
 
 test "requests are decided and planned as if every choice of positions were tried" {
-  is_looped = each(false, true)
+  course = each(Course.all)
   var rng = random.new(1), seen = Set<Verdict>()
   for _ in 0..3000 {
     asked = any_phrase(edit rng)
     (verdicts, kept) = by_trying(asked)
-    score = planned(typed(asked), is_looped: is_looped)
+    score = planned(typed(asked), course: course)
     path = score.entries.map(entry => entry.spot)
     expect score.entries.map(entry => entry.smear) == verdicts
-    expect kept.has(path) and kept.all(other => effort(path, is_looped) <= effort(other, is_looped))
+    expect kept.has(path) and kept.all(other => effort(path, course) <= effort(other, course))
 
     least =
-      every_path(asked).map(other => effort(other, is_looped).0).min() else panic("it's playable")
-    expect score.travel == effort(path, is_looped).0 and (score.cost else 0) == score.travel - least
+      every_path(asked).map(other => effort(other, course).0).min() else panic("it's playable")
+    expect score.travel == effort(path, course).0 and (score.cost else 0) == score.travel - least
     for verdict in verdicts { seen.add(verdict) }
   }
 
@@ -163,17 +163,17 @@ test "requests are decided and planned as if every choice of positions were trie
 }
 
 test "a refused request has no effect on the plan" {
-  is_looped = each(false, true)
+  course = each(Course.all)
   var rng = random.new(2)
   for _ in 0..3000 {
     var asked = any_phrase(edit rng)
-    score = planned(typed(asked), is_looped: is_looped)
+    score = planned(typed(asked), course: course)
     for i, entry in score.entries {
       if entry.has_refused_pin() { asked[i].pin = none }
       if entry.smear is :refused(_) { asked[i].asks_smear = false }
     }
 
-    without = planned(typed(asked), is_looped: is_looped)
+    without = planned(typed(asked), course: course)
     expect (positions(without), without.cost) == (positions(score), score.cost)
   }
 }

@@ -2,6 +2,7 @@
 import router
 import ../rules/edits
 import ../rules/phrase
+import ../rules/route { Course }
 import ../rules/score
 import ../rules/spots { Position }
 import ./player
@@ -32,8 +33,10 @@ fn address(written: Str, is_looped: Bool) -> Href {
 
 pub live typed = phrase.read(@text)
 
+live course: Course = if @is_looped { :lap } else { :one_way }
+
 pub live planned =
-  score.plan(@typed.notes, is_looped: @is_looped) else panic("a phrase only keeps playable notes")
+  score.plan(@typed.notes, course: @course) else panic("a phrase only keeps playable notes")
 
 // For Back, a run of typing is one step, and each example or choice in the score is another.
 pub fn write(new_text: Str) { router.step(address(new_text, @is_looped), name: "typing") }

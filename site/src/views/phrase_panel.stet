@@ -3,6 +3,7 @@ import icons { Icon }
 import ../rules/performance
 import ../rules/phrase { Mistake }
 import ../rules/refusals
+import ../rules/route { Course }
 import ../rules/score { Score }
 import ../state/player
 import ../state/sheet { Example }
@@ -138,14 +139,14 @@ fn centimeters(millimeters: Int) -> Text { "{((millimeters + 5) / 10).with_comma
 view Summary(planned: Score) {
   <dl class="summary">
     <div>
-      <DistanceName name="least arm travel" is_per_lap={planned.is_looped}/>
+      <DistanceName name="least arm travel" course={planned.course}/>
       <dd class="best">{centimeters(planned.travel)}</dd>
     </div>
     <div
       tabindex="0"
       data-tip="The travel if every note is played as near to first position as it can be"
     >
-      <DistanceName name="beginner's way" is_per_lap={planned.is_looped}/>
+      <DistanceName name="beginner's way" course={planned.course}/>
       <dd>{centimeters(planned.travel_by_habit)}</dd>
     </div>
     <div><dt>"true smears"</dt><dd>"{planned.smear_count()}"</dd></div>
@@ -154,16 +155,16 @@ view Summary(planned: Score) {
         tabindex="0"
         data-tip="The travel beyond the least that the phrase takes with no requests"
       >
-        <DistanceName name="requests cost" is_per_lap={planned.is_looped}/>
+        <DistanceName name="requests cost" course={planned.course}/>
         <dd>{centimeters(cost)}</dd>
       </div>
     }
   </dl>
 }
 
-view DistanceName(name: Str, is_per_lap: Bool) {
+view DistanceName(name: Str, course: Course) {
   <dt>
     {name}
-    if is_per_lap { <span class="per-lap">" per lap"</span> }
+    if course == :lap { <span class="per-lap">" per lap"</span> }
   </dt>
 }
