@@ -2,7 +2,7 @@
 // that decides whether a move smears or cracks.
 import ./horn { Hand }
 import ./phrase
-import ./score { Entry }
+import ./score { Entry, Score }
 import ./spots { Spot }
 import ./tube { Slide }
 
@@ -15,6 +15,9 @@ const slow_move = 900
 
 // A speed is in percent, so time that's counted this finely is never rounded.
 const ticks_per_millisecond = 100
+
+// A phrase's first gesture is its silent lead-in. A lap begins with the gesture after it.
+const lap_start = 1
 
 // `entry` is the note of the score that this belongs to.
 data Gesture { entry: Int, from: Spot, to: Spot, duration: Int, is_blowing: Bool }
@@ -47,7 +50,7 @@ fn Gesture.pose(self, fraction: F64) -> Pose {
 pub type Performance {
   gestures: List<Gesture>,
   pub readonly is_whole_phrase: Bool = false,
-  // After the last gesture comes the first again, leaving out the lead-in.
+  // After the last gesture comes the one at `lap_start` again.
   is_looped: Bool = false,
   at: Size = 0,
   // In ticks, since the present gesture was due.
@@ -68,13 +71,13 @@ spec fn clock(played: Performance) -> Int {
 }
 
 spec fn lap_ticks(gestures: [Gesture]) -> Int {
-  require gestures.size > 0
+  require gestures.size >= lap_start
 
-  ticks_in(gestures[1..])
+  ticks_in(gestures[lap_start..])
 }
 
 // Once a loop has had its lead-in, someone may be playing along.
-pub fn Performance.has_beat_to_keep(self) -> Bool { @is_looped and @at > 0 }
+pub fn Performance.has_beat_to_keep(self) -> Bool { @is_looped and @at >= lap_start }
 
 // Returns none once it's over. No gesture is skipped, however long a frame takes, since missing
 // the silence between two notes would crack the second.
@@ -85,7 +88,7 @@ pub fn Performance.advance(edit self, milliseconds: Size, speed: Size = 100) -> 
   claim (result is none) == (not @is_looped and old @at == @gestures.size)
   claim @gestures == old @gestures and @is_looped == old @is_looped
   claim @at == old @at
-    or @at == if @is_looped and old @at + 1 == @gestures.size { 1 } else { old @at + 1 }
+    or @at == if @is_looped and old @at + 1 == @gestures.size { lap_start } else { old @at + 1 }
 
   // The present gesture is what's played, and it ends just when its time is up.
   claim if result is some(pose) {
@@ -104,10 +107,10 @@ pub fn Performance.advance(edit self, milliseconds: Size, speed: Size = 100) -> 
   @elapsed -= gesture.ticks()
   @at += 1
   if @is_looped and @at == @gestures.size {
-    @at = 1
+    @at = lap_start
 
     // Whole laps that a stall has missed are left out, and not hurried through.
-    @elapsed %= @gestures[1..].sum(it => it.duration) * ticks_per_millisecond
+    @elapsed %= @gestures[lap_start..].sum(it => it.duration) * ticks_per_millisecond
   }
 
   gesture.pose(1.0)
@@ -116,11 +119,12 @@ pub fn Performance.advance(edit self, milliseconds: Size, speed: Size = 100) -> 
 // After the lead-in, each note is blown at its spot and then moves to the next note's, which for
 // the last of a loop is the first's. The breath lasts through that move just if the smear is
 // granted.
-spec fn plays_entry(gestures: [Gesture], entries: [Entry], i: Int, is_looped: Bool) -> Bool {
-  require 0 <= i < entries.size and 2 * i + 2 < gestures.size
+spec fn plays_entry(gestures: [Gesture], planned: Score, i: Int) -> Bool {
+  require 0 <= i < planned.entries.size and 2 * i + 2 < gestures.size
 
+  entries = planned.entries
   (held, move, here) = (gestures[2 * i + 1], gestures[2 * i + 2], entries[i].spot)
-  next = if is_looped { (i + 1) % entries.size } else { min(i + 1, entries.size - 1) }
+  next = if planned.course == :lap { (i + 1) % entries.size } else { min(i + 1, entries.size - 1) }
   (held.from, held.to, held.is_blowing) == (here, here, true)
     and (move.from, move.to) == (here, entries[next].spot)
     and move.is_blowing == (entries[i].smear == :granted)
@@ -131,26 +135,29 @@ spec fn beats_in(entries: [Entry]) -> Int {
 }
 
 // Smears just the granted smears, and tongues every other note.
-pub fn of_score(entries: [Entry], is_looped: Bool = false) -> Performance {
-  require every entry in entries {
+pub fn of_score(planned: Score) -> Performance {
+  require every entry in planned.entries {
     if entry.smear == :granted { entry.written.rests == 0 }
   }
 
-  claim result.gestures.size == if entries.is_empty() { 0 } else { 1 + 2 * entries.size }
-  claim every i in 0..entries.size { plays_entry(result.gestures, entries, i, is_looped) }
-  claim result.is_looped == (is_looped and not entries.is_empty())
+  claim result.gestures.size
+    == if planned.entries.is_empty() { 0 } else { 1 + 2 * planned.entries.size }
+  claim every i in 0..planned.entries.size { plays_entry(result.gestures, planned, i) }
+  claim result.is_looped == (planned.course == :lap and not planned.entries.is_empty())
 
   // A lap takes just the phrase's beats, with its closing rests and without the lead-in.
   claim if result.is_looped {
-    lap_ticks(result.gestures) == beats_in(entries) * beat * ticks_per_millisecond
+    lap_ticks(result.gestures) == beats_in(planned.entries) * beat * ticks_per_millisecond
   }
 
+  entries = planned.entries
+  is_looped = planned.course == :lap and not entries.is_empty()
   var gestures = List<Gesture>()
   for i, entry in entries {
     invariant gestures.size == if i == 0 { 0 } else { 1 + 2 * i }
 
     // Each note so far has its two gestures, which take just its beats.
-    invariant every done in 0..i { plays_entry(gestures, entries, done, is_looped) }
+    invariant every done in 0..i { plays_entry(gestures, planned, done) }
     invariant if i > 0 {
       lap_ticks(gestures) == beats_in(entries[..i]) * beat * ticks_per_millisecond
     }
@@ -168,13 +175,13 @@ pub fn of_score(entries: [Entry], is_looped: Bool = false) -> Performance {
     }
   }
 
-  Performance { gestures, is_whole_phrase: true, is_looped: is_looped and not entries.is_empty() }
+  Performance { gestures, is_whole_phrase: true, is_looped }
 }
 
 // Whatever is typed, the breath stops before the slide goes back, so no lap begins with a crack.
 pub proof fn tongues_each_lap(text: Str) {
   claim if score.plan(phrase.read(text).notes, course: :lap) is some(planned)
-      and of_score(planned.entries, is_looped: true).gestures.last() is some(way_back) {
+      and of_score(planned).gestures.last() is some(way_back) {
     not way_back.is_blowing and way_back.to == planned.entries[0].spot
   }
 }

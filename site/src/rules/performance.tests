@@ -4,8 +4,8 @@ import ./phrase
 import ./route { Course }
 import ./smears
 
-fn entries_of(text: Str, course: Course = :one_way) -> List<Entry> {
-  (score.plan(phrase.read(text).notes, course: course) else panic("it's playable")).entries
+fn planned(text: Str, course: Course = :one_way) -> Score {
+  score.plan(phrase.read(text).notes, course: course) else panic("it's playable")
 }
 
 // Writes down each note that a horn passes through, with "!" for a crack and "," for a breath.
@@ -25,39 +25,39 @@ fn heard(take played: Performance, frame: Size = 10, most_frames: Int = Int.max_
 }
 
 test "a score smears through the notes between, and tongues across rungs" {
-  expect heard(of_score(entries_of("G2~Bb2 F3 F3"))) == ", G2 A♭2 A2 B♭2 , F3 , F3 ,"
-  expect heard(of_score([])) == ""
+  expect heard(of_score(planned("G2~Bb2 F3 F3"))) == ", G2 A♭2 A2 B♭2 , F3 , F3 ,"
+  expect heard(of_score(planned(""))) == ""
 }
 
 test "a smear that's not asked for, or is refused, is tongued" {
   for text in ["F3 G3 - ~ A3", "F3 G3 ~ - A3"] {
-    played = of_score(entries_of(text))
+    played = of_score(planned(text))
     expect heard(played) == ", F3 , G3 A♭3 A3 ,"
     expect played.gestures.sum(gesture => gesture.duration) == 120 + 4 * 400
   }
 
-  expect heard(of_score(entries_of("G3~Bb3~D4"))) == ", G3 A♭3 A3 B♭3 , D4 ,"
-  expect heard(of_score(entries_of("F3@1~F3@6~.G3"))) == ", F3 , F3 , G3 ,"
+  expect heard(of_score(planned("G3~Bb3~D4"))) == ", G3 A♭3 A3 B♭3 , D4 ,"
+  expect heard(of_score(planned("F3@1~F3@6~.G3"))) == ", F3 , F3 , G3 ,"
 }
 
 test "a score takes a beat for each note, hold and rest" {
-  played = of_score(entries_of("G2 - Bb2 . . F3"))
+  played = of_score(planned("G2 - Bb2 . . F3"))
   expect played.gestures.sum(gesture => gesture.duration) == 120 + 6 * 400
 }
 
 test "a score never cracks or drops a note, at any frame rate" (picks: [u8; 6], frame: u8) {
   names = picks.map(pick => notes.name(40 + pick % 35))
   for gap in [" ", "~"] {
-    played = heard(of_score(entries_of(names.join(gap))), frame: Int(frame) + 4)
+    played = heard(of_score(planned(names.join(gap))), frame: Int(frame) + 4)
     expect not played.contains("!") and names.all(name => played.contains(name))
   }
 }
 
 test "a move that's tried in one breath does what its mark says" {
-  expect heard(of_join(entries_of("G2 Bb2"), 0)) == ", G2 A♭2 A2 B♭2"
-  expect heard(of_join(entries_of("Bb2 B2"), 0)).contains("!")
+  expect heard(of_join(planned("G2 Bb2").entries, 0)) == ", G2 A♭2 A2 B♭2"
+  expect heard(of_join(planned("Bb2 B2").entries, 0)).contains("!")
 
-  (before, after) = heard(of_join(entries_of("Bb2 F3 Bb3"), 1)).cut('!')
+  (before, after) = heard(of_join(planned("Bb2 F3 Bb3").entries, 1)).cut('!')
   expect before.starts_with(", F3")
   expect (after else "").ends_with("B♭3 , F3 G♭3 G3 A♭3 A3 B♭3")
 }
@@ -99,7 +99,7 @@ test "any two positions on one rung can be asked for, and Play smears them in on
   for from in every_spot() {
     for to in spots.of_harmonic(from.harmonic).filter(it => it != from) {
       text = [from, to].map(it => "{notes.name(it.note())}@{it.position}").join("~")
-      expect heard(of_score(entries_of(text))) == ", {scale(from.note(), to.note())} ,"
+      expect heard(of_score(planned(text))) == ", {scale(from.note(), to.note())} ,"
     }
   }
 }
@@ -115,8 +115,8 @@ test "each beat of a score sounds its own note at its spot, or is silent for a r
     beats.grow_by(rests % 3, none)
   }
 
-  entries = entries_of(text)
-  var played = of_score(entries), poses = List<Pose>()
+  plan = planned(text)
+  var played = of_score(plan), poses = List<Pose>()
   while played.advance(10) is some(pose) { poses.push(pose) }
 
   // There are 12 frames before the first beat, and 40 in each. This looks 10 into a beat.
@@ -124,17 +124,17 @@ test "each beat of a score sounds its own note at its spot, or is silent for a r
   for count, sounding in beats {
     pose = poses[22 + 40 * count]
     if sounding is some(i) {
-      spot = entries[i].spot
+      spot = plan.entries[i].spot
       expect pose == Pose { entry: i, hand: Hand.on(spot.harmonic, spot.slide()), is_blowing: true }
     } else {
       expect not pose.is_blowing
     }
   }
 
-  expect not heard(of_score(entries), frame: 175).contains("!")
+  expect not heard(of_score(plan), frame: 175).contains("!")
 }
 
-fn loop_of(text: Str) -> Performance { of_score(entries_of(text, course: :lap), is_looped: true) }
+fn loop_of(text: Str) -> Performance { of_score(planned(text, course: :lap)) }
 
 test "a loop tongues its first note on every lap, even where it could smear back" {
   for (text, beats, lap) in [

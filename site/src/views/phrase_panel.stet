@@ -65,7 +65,7 @@ fn play_or_stop() {
   if player.is_performing {
     player.stop_performing()
   } else {
-    player.perform(performance.of_score(sheet.planned.entries, is_looped: sheet.is_looped))
+    player.perform(performance.of_score(sheet.planned))
   }
 }
 
