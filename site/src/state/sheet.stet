@@ -17,19 +17,21 @@ pub table Example | title: Str     | text: Str {
 }
 
 // The address is the phrase's only home, so it survives a reload and can be sent as a link. It's in
-// the fragment, since a host refuses a long query, but a link may have it in either.
-pub live text: Text =
-  router.fragment().strip_prefix(@prefix) else router.query("phrase") else Example.blues.text
-
-// The Loop switch goes ahead of the phrase, which runs to the end and may have any text in it.
-const looped_prefix = "loop&phrase="
-
-pub live is_looped = router.fragment().starts_with(looped_prefix)
-live prefix: Text = if @is_looped { looped_prefix } else { "phrase=" }
-
+// the fragment, since a host refuses a long query. The Loop switch goes ahead of the phrase, which
+// runs to the end and may have any text in it.
 fn address(written: Str, is_looped: Bool) -> Href {
   if is_looped { "?#loop&phrase={written}" } else { "?#phrase={written}" }
 }
+
+// What the fragment has ahead of the phrase. It's taken from `address`, which can't be built from a
+// constant, since whatever is put into an Href gets escaped.
+fn prefix(is_looped: Bool) -> Text { address("", is_looped).replace("?#", "") }
+
+pub live is_looped = router.fragment().starts_with(prefix(is_looped: true))
+
+// A link may also have its phrase in the query.
+live linked: Text? = router.fragment().strip_prefix(prefix(@is_looped)) else router.query("phrase")
+pub live text: Text = @linked else Example.blues.text
 
 pub live typed = phrase.read(@text)
 
@@ -55,13 +57,16 @@ pub fn toggle_smear(from: Int) {
 
 pub fn set_looped(is_on: Bool) { router.step(address(@text, is_on)) }
 
-task stop_when_changed {
+// A performance is of the old phrase, so it has to stop. The player's own breath has nothing to do
+// with the phrase, and goes on.
+task stop_performing_when_changed {
   restart on @text
 
   player.stop_performing()
 }
 
-task stop_when_switched {
+// The switch goes further, since its rule is to stop whatever is playing, even the player's breath.
+task fall_silent_when_switched {
   restart on @is_looped
 
   player.fall_silent()
