@@ -37,67 +37,7 @@ pub fn plan(written: [Written], course: Course = :one_way) -> Score? {
   claim (result is not none) == every it in written { spots.is_playable(it.note) }
   claim if result is some(score) { score.course == course }
 
-  // A request is granted just when the rules say so, and is otherwise refused for their reason.
-  claim if result is some(score) {
-    every i, entry in score.entries {
-      entry.is_pinned() == requests.has_granted_pin(written[i])
-        and entry.smear == requests.verdict_due(written, verdicts_of(score)[..i])
-    }
-  }
-
-  // The spots play the phrase and keep those requests, and the travel that's shown is theirs.
-  claim if result is some(score) {
-    route.plays(path_of(score), wanted)
-      and requests.keeps(path_of(score), written, verdicts_of(score))
-      and score.travel == route.travel_for(path_of(score), course)
-  }
-
-  // No other spots that keep them take less, and a tie goes to the shorter slide.
-  claim every other: List<Spot> {
-    if result is some(score) and requests.keeps(other, written, verdicts_of(score)) {
-      score.travel <= route.travel_for(other, course)
-        and if score.travel == route.travel_for(other, course) {
-          route.total_stretch(path_of(score)) <= route.total_stretch(other)
-        }
-    }
-  }
-
-  // There's a cost just when a request is granted, and without it the travel is the least of all.
-  claim if result is some(score) {
-    (score.cost is not none)
-      == any entry in score.entries { entry.is_pinned() or entry.smear == :granted }
-  }
-
-  claim every other: List<Spot> {
-    if route.plays(other, wanted) {
-      result is some(score) and travel_without_requests(score) <= route.travel_for(other, course)
-    }
-  }
-
-  claim if result is some(score) {
-    any free: List<Spot> {
-      route.plays(free, wanted) and travel_without_requests(score) == route.travel_for(free, course)
-    }
-  }
-
-  // Nobody is told to smear where they didn't ask to, or where the note would crack.
-  claim if result is some(score) {
-    every entry in score.entries {
-      if entry.smear == :granted { entry.written.asks_smear and entry.join == :smear }
-    }
-  }
-
-  // The beginner's figure is the travel with each note's shortest slide. It beats the plan by no
-  // more than the requests cost.
-  claim if result is some(score) {
-    any habit: List<Spot> {
-      route.plays(habit, wanted)
-        and route.is_habitual(habit)
-        and score.travel_by_habit == route.travel_for(habit, course)
-    }
-  }
-
-  claim if result is some(score) { travel_without_requests(score) <= score.travel_by_habit }
+  // The notes and their marks.
 
   // Each note is as it was written, and has a mark just when another follows with no rest between.
   claim if result is some(score) {
@@ -124,6 +64,73 @@ pub fn plan(written: [Written], course: Course = :one_way) -> Score? {
       }
     }
   }
+
+  // The requests.
+
+  // A request is granted just when the rules say so, and is otherwise refused for their reason.
+  claim if result is some(score) {
+    every i, entry in score.entries {
+      entry.is_pinned() == requests.has_granted_pin(written[i])
+        and entry.smear == requests.verdict_due(written, verdicts_of(score)[..i])
+    }
+  }
+
+  // Nobody is told to smear where they didn't ask to, or where the note would crack.
+  claim if result is some(score) {
+    every entry in score.entries {
+      if entry.smear == :granted { entry.written.asks_smear and entry.join == :smear }
+    }
+  }
+
+  // There's a cost just when a request is granted.
+  claim if result is some(score) {
+    (score.cost is not none)
+      == any entry in score.entries { entry.is_pinned() or entry.smear == :granted }
+  }
+
+  // The travel.
+
+  // The spots play the phrase and keep those requests, and the travel that's shown is theirs.
+  claim if result is some(score) {
+    route.plays(path_of(score), wanted)
+      and requests.keeps(path_of(score), written, verdicts_of(score))
+      and score.travel == route.travel_for(path_of(score), course)
+  }
+
+  // No other spots that keep them take less, and a tie goes to the shorter slide.
+  claim every other: List<Spot> {
+    if result is some(score) and requests.keeps(other, written, verdicts_of(score)) {
+      score.travel <= route.travel_for(other, course)
+        and if score.travel == route.travel_for(other, course) {
+          route.total_stretch(path_of(score)) <= route.total_stretch(other)
+        }
+    }
+  }
+
+  // Without the requests' cost, the travel is the least of all.
+  claim every other: List<Spot> {
+    if route.plays(other, wanted) {
+      result is some(score) and travel_without_requests(score) <= route.travel_for(other, course)
+    }
+  }
+
+  claim if result is some(score) {
+    any free: List<Spot> {
+      route.plays(free, wanted) and travel_without_requests(score) == route.travel_for(free, course)
+    }
+  }
+
+  // The beginner's figure is the travel with each note's shortest slide. It beats the plan by no
+  // more than the requests cost.
+  claim if result is some(score) {
+    any habit: List<Spot> {
+      route.plays(habit, wanted)
+        and route.is_habitual(habit)
+        and score.travel_by_habit == route.travel_for(habit, course)
+    }
+  }
+
+  claim if result is some(score) { travel_without_requests(score) <= score.travel_by_habit }
 
   tune = written.map(it => it.note)
   habit = try route.by_habit(tune)
