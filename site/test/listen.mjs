@@ -3,6 +3,7 @@
 // since it has no audio thread.
 import assert from "node:assert/strict";
 import { withSite } from "./helpers/chromium.mjs";
+import { playOrStop } from "./helpers/controls.mjs";
 import { peak, period, record } from "./helpers/ear.mjs";
 
 // These come from the physics and from concert pitch, and not from the page's code.
@@ -54,7 +55,7 @@ await withSite(async (open) => {
     await tab.mouse("mouseReleased", bottom);
     assert(peak((await listen(tab, "Silent")).samples) < 0.001, "the note outlasts the breath");
 
-    await tab.click(".transport button");
+    await tab.click(playOrStop);
     await expectPitch(tab, "a phrase's A3", 220);
     await tab.close();
   }

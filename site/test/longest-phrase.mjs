@@ -2,6 +2,7 @@
 // Gives the built page the longest phrase that it plans, and then longer ones.
 import assert from "node:assert/strict";
 import { withSite } from "./helpers/chromium.mjs";
+import { isOnScreen, loopSwitch, playOrStop } from "./helpers/controls.mjs";
 
 await withSite(async (open) => {
   // The last note is C3, which is only in sixth position, and it draws all 999 Fs out there.
@@ -20,16 +21,11 @@ await withSite(async (open) => {
 
   // Play goes back to the first note from the very end, and the page then follows by the real clock.
   await marked.run(() => scrollTo(0, document.body.scrollHeight));
-  const play = await marked.middleOf(".transport button");
-  for (const type of ["mousePressed", "mouseReleased"]) await marked.mouse(type, play);
+  await marked.click(playOrStop);
   await marked.until(() => document.querySelector("#entry-40 ~ [aria-current=true]") !== null);
-  const areInView = (...selectors) =>
-    selectors.map((selector) => {
-      const box = document.querySelector(selector).getBoundingClientRect();
-      return box.top >= 0 && box.bottom <= innerHeight;
-    });
-  const parts = [".score [aria-current=true]", ".transport button", "#entry-0"];
-  assert.deepEqual(await marked.run(areInView, ...parts), [true, true, false]);
+  assert(await marked.run(isOnScreen, ".score [aria-current=true]"));
+  assert(await marked.run(isOnScreen, playOrStop));
+  assert(!(await marked.run(isOnScreen, "#entry-0")));
   await marked.close();
 
   // A thousand notes with a smear between each and the next, typed in and then reloaded.
@@ -52,7 +48,7 @@ await withSite(async (open) => {
   }
 
   // A lap has one move more, which is no smear.
-  await typed.run(() => document.querySelector("[role=switch]").click());
+  await typed.run((it) => document.querySelector(it).click(), loopSwitch);
   await typed.until(() => location.hash.startsWith("#loop"));
   assert.deepEqual(await typed.texts(".summary dd"), ["49,300 cm", "200 cm", "999", "49,100 cm"]);
 

@@ -2,23 +2,18 @@
 // Plays the built page while its connection comes and goes.
 import assert from "node:assert/strict";
 import { withSite } from "./helpers/chromium.mjs";
+import { play, playOrStop, untilOver } from "./helpers/controls.mjs";
 import { drawBelow } from "./helpers/draw.mjs";
-import { notesPlayed, openListening, play, playOrStop, untilOver } from "./helpers/ear.mjs";
+import { notesOnceReady, notesPlayed, openListening } from "./helpers/ear.mjs";
 
 const notes = ["B♭2", "D3", "F3", "B♭3"];
 const silent = (names) => names.map((name) => `${name} (silent)`);
 const notices = async (tab) => (await tab.texts(".notice, .waiting p")).join(" ");
 
-const now = () => ear.context.currentTime;
-
-// A breath doesn't wait for the sound, so this gives what's played once that has come.
 async function breathe(tab) {
   await tab.run(() => document.querySelector("#chart").focus());
   await tab.space("keyDown");
-  await tab.until(() => ear.context.currentTime > ear.connectedAt + 0.5);
-  await notesPlayed(tab);
-  await tab.until((end) => ear.context.currentTime > end, (await tab.run(now)) + 0.3);
-  const played = await notesPlayed(tab);
+  const played = await notesOnceReady(tab);
   await tab.space("keyUp");
   return played;
 }

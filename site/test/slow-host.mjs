@@ -3,14 +3,12 @@
 import assert from "node:assert/strict";
 import { setTimeout as sleep } from "node:timers/promises";
 import { withSite } from "./helpers/chromium.mjs";
+import { loopSwitch, play, playOrStop, untilAt, untilOver } from "./helpers/controls.mjs";
 import { drawBelow } from "./helpers/draw.mjs";
-import { notesPlayed, openListening, play, playOrStop, untilOver } from "./helpers/ear.mjs";
+import { notesOnceReady, notesPlayed, openListening, untilReadyFor } from "./helpers/ear.mjs";
 
 const phrase = "phrase=Bb2,D3,F3,Bb3";
 const notes = ["B♭2", "D3", "F3", "B♭3"];
-
-const untilAt = (tab, entry) =>
-  tab.until((it) => document.querySelector(`#entry-${it}[aria-current=true]`) !== null, entry);
 
 // Each way to have the page play "Bb2 D3", and the notes that it begins with.
 const starts = [
@@ -22,7 +20,7 @@ const starts = [
 
 const stops = {
   Stop: (tab) => tab.click(playOrStop),
-  "the Loop switch": (tab) => tab.click("[role=switch]"),
+  "the Loop switch": (tab) => tab.click(loopSwitch),
   "an example": (tab) => tab.click(".examples button"),
   "a press on the chart": (tab) => tab.click("#chart"),
   "another window": (tab) => tab.run(() => dispatchEvent(new Event("blur"))),
@@ -80,10 +78,7 @@ await withSite(async (open, host) => {
   await blown.space("keyDown");
   await sleep(1500);
   assert.deepEqual(await notices(blown), [[loading], []]);
-  await blown.until(() => ear.context.currentTime > ear.connectedAt + 0.5);
-  await notesPlayed(blown);
-  await blown.until(() => ear.context.currentTime > ear.connectedAt + 1);
-  assert.deepEqual(await notesPlayed(blown), ["B♭3"]);
+  assert.deepEqual(await notesOnceReady(blown), ["B♭3"]);
   assert.deepEqual(await notices(blown), [[], []]);
   await blown.close();
 
@@ -123,7 +118,7 @@ await withSite(async (open, host) => {
     await notesPlayed(tab);
 
     held.resolve();
-    await tab.until(() => ear.context.currentTime > ear.connectedAt + 0.8);
+    await untilReadyFor(tab, 0.8);
     assert.deepEqual(await notesPlayed(tab), [], `${target} plays after ${way}`);
     await tab.close();
   }

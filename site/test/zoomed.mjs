@@ -2,19 +2,11 @@
 // Plays the built page on a phone that's pinched and dragged. A page test can't see a pinch.
 import assert from "node:assert/strict";
 import { withSite } from "./helpers/chromium.mjs";
+import { isOnScreen, playOrStop, untilAt } from "./helpers/controls.mjs";
 import { drawBelow } from "./helpers/draw.mjs";
 
-const stop = ".transport button";
-
-// These run in the tab. What's on the screen is the visual viewport, which a pinch makes smaller.
+// Runs in the tab. Gives where the screen is on the page, and how far it's zoomed.
 const view = () => ["pageLeft", "pageTop", "scale"].map((it) => visualViewport[it].toFixed(1));
-
-function isOnScreen(selector) {
-  const box = document.querySelector(selector).getBoundingClientRect();
-  const { offsetLeft, offsetTop, width, height } = visualViewport;
-  const [left, top] = [box.left - offsetLeft, box.top - offsetTop];
-  return left >= 0 && top >= 0 && left + box.width <= width && top + box.height <= height;
-}
 
 // Gives the function's answer at each frame, until the phrase has moved on by this many notes.
 async function atEachFrame(tab, notes, question, ...args) {
@@ -60,13 +52,13 @@ async function openPhone(open, phrase, { width = 390, height, scale }) {
     const speed = Object.assign(document.querySelector(".speed input"), { value: 175 });
     speed.dispatchEvent(new Event("input", { bubbles: true }));
     document.querySelector(it).scrollIntoView({ block: "center" });
-  }, stop);
+  }, playOrStop);
   return tab;
 }
 
 async function pressPlay(tab) {
-  assert(await tab.run(isOnScreen, stop));
-  await tab.run((it) => document.querySelector(it).focus({ preventScroll: true }), stop);
+  assert(await tab.run(isOnScreen, playOrStop));
+  await tab.run((it) => document.querySelector(it).focus({ preventScroll: true }), playOrStop);
   const enter = { key: "Enter", text: "\r", windowsVirtualKeyCode: 13 };
   for (const type of ["keyDown", "keyUp"]) {
     await tab.send("Input.dispatchKeyEvent", { type, ...enter });
@@ -96,7 +88,7 @@ const tallRows = "E1,D5,".repeat(4);
 // Stop stays on the screen for a lap, and after the move the page stays put for another.
 async function tryMove(tab, lap, move, report) {
   await pressPlay(tab);
-  const wasOnScreen = await atEachFrame(tab, lap, isOnScreen, stop);
+  const wasOnScreen = await atEachFrame(tab, lap, isOnScreen, playOrStop);
   assert.deepEqual(wasOnScreen, ["true"], `Stop is lost ${report}`);
   await move(tab);
   const left = await tab.run(view);
@@ -122,7 +114,7 @@ async function tryEachMove(open) {
     // With no zoom, the next Play is followed again.
     if (await tab.run(() => visualViewport.scale === 1)) {
       for (const _ of ["Stop", "Play"]) await pressPlay(tab);
-      await tab.until(() => document.querySelector("#entry-5[aria-current=true]") !== null);
+      await untilAt(tab, 5);
       await tab.until(isOnScreen, "#entry-5");
     }
 

@@ -103,14 +103,15 @@ export async function notesPlayed(tab) {
   });
 }
 
-export const playOrStop = ".transport button";
+// Waits until the synthesizer has been connected for this many seconds, by the audio's own clock.
+export const untilReadyFor = (tab, seconds) =>
+  tab.until((it) => ear.context.currentTime > ear.connectedAt + it, seconds);
 
-export const untilOver = (tab) =>
-  tab.until((it) => document.querySelector(it).textContent === "Play", playOrStop);
-
-// Presses Play, a note or a mark, and gives the notes once it has ended.
-export async function play(tab, target = playOrStop) {
-  await tab.click(target);
-  await untilOver(tab);
+// A breath doesn't wait for the sound, so this gives the notes that are played once that has come.
+export async function notesOnceReady(tab) {
+  await untilReadyFor(tab, 0.5);
+  await notesPlayed(tab);
+  const start = await tab.run(() => ear.context.currentTime);
+  await tab.until((end) => ear.context.currentTime > end, start + 0.3);
   return notesPlayed(tab);
 }
