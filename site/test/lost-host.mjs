@@ -19,11 +19,9 @@ async function breathe(tab) {
 }
 
 // Each way to ask for a sound in the phrase "Bb3 Bb3", and what it plays.
-const presses = [
-  [(tab) => play(tab), ["B♭3", "B♭3"]],
-  [(tab) => play(tab, "#entry-1 .note"), ["B♭3"]],
-  [breathe, ["B♭3"]],
-];
+const pressPlay = { press: (tab) => play(tab), names: ["B♭3", "B♭3"] };
+const pressNote = { press: (tab) => play(tab, "#entry-1 .note"), names: ["B♭3"] };
+const holdSpace = { press: breathe, names: ["B♭3"] };
 
 // Plays, and stops once the host has the request, which it meets with this answer.
 async function giveUpWaiting(tab, host, answer) {
@@ -34,34 +32,42 @@ async function giveUpWaiting(tab, host, answer) {
   await tab.click(playOrStop);
 }
 
-// Each way for a connection to fail. One that returns a function has more to do at the next press.
-const outages = {
-  async "dropped again and again"(tab, host) {
-    host.answer = () => "drop";
-    for (let left = 2 + drawBelow(2); left > 0; left--) {
-      const [press, names] = presses[drawBelow(2)];
-      assert.deepEqual(await press(tab), silent(names));
-      assert.match(await notices(tab), /connection/);
-    }
-  },
+async function dropAgainAndAgain(tab, host) {
+  // A breath can't be one of these, since `breathe` waits for a sound that isn't going to come.
+  const presses = [pressPlay, pressNote];
+  host.answer = () => "drop";
+  for (let left = 2 + drawBelow(2); left > 0; left--) {
+    const { press, names } = presses[drawBelow(presses.length)];
+    assert.deepEqual(await press(tab), silent(names));
+    assert.match(await notices(tab), /connection/);
+  }
+}
 
-  async "back in the middle of a phrase"(tab, host) {
-    host.answer = () => "drop";
-    await tab.click(playOrStop);
-    await tab.until(() => document.querySelector(".notice") !== null);
-    host.answer = () => {};
-    await untilOver(tab);
-    assert.deepEqual(await notesPlayed(tab), silent(["B♭3", "B♭3"]));
-  },
+async function comeBackMidPhrase(tab, host) {
+  host.answer = () => "drop";
+  await tab.click(playOrStop);
+  await tab.until(() => document.querySelector(".notice") !== null);
+  host.answer = () => {};
+  await untilOver(tab);
+  assert.deepEqual(await notesPlayed(tab), silent(["B♭3", "B♭3"]));
+}
 
-  async "refused only after the next press"(tab, host) {
-    const held = Promise.withResolvers();
-    await giveUpWaiting(tab, host, held.promise);
-    return () => setTimeout(held.resolve, 500, "refuse");
-  },
+async function refuseAfterNextPress(tab, host) {
+  const held = Promise.withResolvers();
+  await giveUpWaiting(tab, host, held.promise);
+  return () => setTimeout(held.resolve, 500, "refuse");
+}
 
-  "never answered": (tab, host) => giveUpWaiting(tab, host, new Promise(() => {})),
-};
+const neverAnswer = (tab, host) => giveUpWaiting(tab, host, new Promise(() => {}));
+
+// Each way for a connection to fail, and the press that comes after it. An outage that returns a
+// function has more to do at that press. Any press would do, so they take turns, and each is tried.
+const outages = [
+  [dropAgainAndAgain, holdSpace],
+  [comeBackMidPhrase, pressPlay],
+  [refuseAfterNextPress, pressNote],
+  [neverAnswer, holdSpace],
+];
 
 // Each of these runs in the tab, and takes away something else that sound needs.
 const lacks = [
@@ -93,13 +99,12 @@ await withSite(async (open, host) => {
   await tab.close();
 
   // Whatever went wrong, the first press after it's over is heard whole, and leaves no notice.
-  for (const [i, [name, outage]] of Object.entries(outages).entries()) {
+  for (const [outage, { press, names }] of outages) {
     const tab = await openListening(open, "/#phrase=Bb3,Bb3");
     const atNextPress = await outage(tab, host);
     host.answer = () => {};
     atNextPress?.();
-    const [press, names] = presses[(i + 2) % presses.length];
-    assert.deepEqual(await press(tab), names, `after the outage "${name}"`);
+    assert.deepEqual(await press(tab), names, `after the outage ${outage.name}`);
     assert.equal(await notices(tab), "");
     await tab.close();
   }
