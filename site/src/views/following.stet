@@ -2,42 +2,48 @@
 import browser
 import ../state/player
 
-// Where this file last left the page, or none once the player has moved it.
-var left_at: F64? = none
+// This is on from each press of Play, until the player moves the page or it's too wide to follow.
+var is_following = false
+
+// How far down this file last left the page, so that any other scroll must be the player's.
+var left_at = 0.0
 
 task follow_the_phrase {
   run while player.is_playing_phrase
 
+  @is_following = true
   @left_at = window.scroll_y
-  window.on_scroll(_ => notice_scrolling())
-  if window.visual_viewport is some(screen) { screen.on_resize(_ => notice_zoom()) }
+  window.on_scroll(_ => give_up_if_scrolled())
+  if window.visual_viewport is some(screen) { screen.on_resize(_ => give_up_if_too_wide()) }
 
   // A phone that's turned lays the page out again, which can scroll it too.
   window.on_resize(_ => show_sounding_note())
   loop {
     shown = player.current_entry
-    notice_scrolling()
+    give_up_if_scrolled()
     show_sounding_note()
     await until player.current_entry != shown
   }
 }
 
 // A wheel, a finger, a key and the scroll bar have only this in common, that the page has moved.
-fn notice_scrolling() {
-  if @left_at is some(top) and (window.scroll_y - top).abs() >= 1.0 { @left_at = none }
+fn give_up_if_scrolled() {
+  if @is_following and (window.scroll_y - @left_at).abs() >= 1.0 { @is_following = false }
 }
 
-// Stop sticks to the top of the window, but a zoomed screen shows only a part of the window, so it
-// couldn't follow the notes without losing Stop. Only such a screen can be dragged sideways.
-fn notice_zoom() {
+// The page is wider than the screen after a pinch, and also in a window that's too narrow for it,
+// as a phone's own page zoom makes. Stop sticks to the top of the window, but such a screen shows
+// only a part of the window, so it couldn't follow the notes without losing Stop. It's also the
+// only kind that can be dragged sideways.
+fn give_up_if_too_wide() {
   screen = window.visual_viewport else return
-  if screen.width + 1.0 < F64(document.element("main").scroll_width) { @left_at = none }
+  if screen.width + 1.0 < F64(document.element("main").scroll_width) { @is_following = false }
 }
 
 // The next note is brought in too if there's room, since a smear reaches it before its beat.
 fn show_sounding_note() {
-  notice_zoom()
-  if @left_at is none { return }
+  give_up_if_too_wide()
+  if not @is_following { return }
   if player.current_entry is some(entry) {
     for i in [entry + 1, entry] {
       cell = document.get_element_by_id("entry-{i}") else continue
