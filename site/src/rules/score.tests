@@ -65,7 +65,7 @@ test "each distance of a loop is for one lap, and no mark leads back to the firs
   expect score.entries[1].join is none and score.entries[1].smear == :refused(:not_joined)
 }
 
-// A plain model of the ticket's rules, which tries every choice of positions.
+// A plain model of the rules for requests and travel, which tries every choice of positions.
 data Asked { note: Int, pin: Int?, asks_smear: Bool, has_rest: Bool }
 
 fn every_path(asked: [Asked]) -> List<List<Spot>> {
