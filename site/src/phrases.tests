@@ -1,6 +1,6 @@
 // What the score and the chart make of a typed phrase.
 import test_tabs { css, open_tab }
-import ./helpers { QuietSpeaker, dot, middle, open_page, text }
+import ./helpers { QuietSpeaker, dot, middle, open_page, positions, text }
 import ./sound/speaker { Speaker }
 import ./state/sheet { Example }
 
@@ -14,6 +14,16 @@ test "a typed phrase gets the positions that save travel" {
   // The slide is at 495, 493, 279 and 368 mm, where a beginner's is at 495, 2, 279 and 0.
   expect text(tab, ".summary dd") == "31 cm | 105 cm | 1"
   expect tab.name_of(css("#entry-3 .note")) == "B♭3 in position 5, on harmonic 5"
+}
+
+test "the examples in README.md run as they're shown" {
+  tab = open_page("C3 F3 G3 - Bb3")
+  expect positions(tab) == "6 6 4 5" and text(tab, ".summary dd") == "31 cm | 105 cm | 1"
+  expect tab.is_visible(css("#entry-1 .smear"))
+  tab.type("Phrase", "C3 F3 G3 - ~ Bb3")
+  expect positions(tab) == "6 6 4 1" and text(tab, ".summary dd") == "50 cm | 105 cm | 2 | 19 cm"
+  tab.type("Phrase", "C3 F3@1 G3 - Bb3")
+  expect positions(tab) == "6 1 4 5" and text(tab, ".summary dd") == "86 cm | 105 cm | 1 | 55 cm"
 }
 
 test "narrow, thin and ideographic spaces part notes, and a pin leaves them as they are" {
